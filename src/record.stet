@@ -1,0 +1,137 @@
+// The valley's record of ring widths, and how well a beam matches it.
+import ./rings { Position, Width, Year, present }
+
+// Two trees never grow quite alike, so rings agree if their widths are this close.
+pub const tolerance = 3
+
+// A match over fewer years than this could be luck.
+pub const min_overlap = 20
+
+// One width for each year, counting back from the present.
+pub type Record { pub readonly widths: List<Width> } where 1 <= widths.size <= present
+
+pub type Fit = agrees | clashes | off_record
+
+pub fn Record.of_living_tree(widths: [Width]) -> Record {
+  require 1 <= widths.size <= present
+
+  Record { widths }
+}
+
+pub fn Record.first_year(self) -> Year { present - @widths.size + 1 }
+
+pub fn Record.width_in(self, year: Int) -> Width? {
+  if @first_year() <= year <= present { @widths[present - year] } else { none }
+}
+
+pub fn Record.fit(self, width: Width, year: Int) -> Fit {
+  known = @width_in(year) else return :off_record
+  if (known - width).abs() <= tolerance { :agrees } else { :clashes }
+}
+
+// A point for each ring that agrees, less one for each that clashes. Marking a missing ring costs a
+// point too, so that a mark which explains nothing can't tie with the true match.
+pub fn Record.score(self, beam: [Width], position: Position) -> Int {
+  claim result == @defined_score(beam, position)
+
+  var points = -mark_cost(position)
+  for ring, width in beam {
+    invariant points == @tally(beam, position, ring) - mark_cost(position)
+
+    match @fit(width, position.year_of(ring)) {
+      :agrees => points += 1
+      :clashes => points -= 1
+      :off_record => {}
+    }
+  }
+
+  points
+}
+
+fn mark_cost(position: Position) -> Int {
+  if position.gap is none { 0 } else { 1 }
+}
+
+pub spec fn Record.defined_score(self, beam: [Width], position: Position) -> Int {
+  @tally(beam, position, beam.size) - if position.gap is not none { 1 } else { 0 }
+}
+
+// The points for the beam's outermost `count` rings.
+spec fn Record.tally(self, beam: [Width], position: Position, count: Int) -> Int {
+  if not 0 < count <= beam.size { return 0 }
+  ring = count - 1
+  age = present
+    - position.bark_year
+    + ring
+    + if position.gap is some(gap) and gap <= ring { 1 } else { 0 }
+  points = if age >= @widths.size {
+    0
+  } else if -tolerance <= @widths[age] - beam[ring] <= tolerance {
+    1
+  } else {
+    -1
+  }
+
+  @tally(beam, position, ring) + points
+}
+
+// Whether the beam can be laid there. Its bark ring has to be somewhere on the record.
+pub fn Record.allows(self, beam: [Width], position: Position) -> Bool {
+  position.bark_year >= @first_year() and position.suits(beam.size)
+}
+
+// Whether the record goes far enough back from the bark ring to date a beam by.
+pub fn Record.overlaps_enough(self, position: Position) -> Bool {
+  position.bark_year - @first_year() + 1 >= min_overlap
+}
+
+pub spec fn Record.outscores_all(self, beam: [Width], position: Position) -> Bool {
+  every other: Position { @outscores(beam, position, other) }
+}
+
+spec fn Record.outscores(self, beam: [Width], position: Position, other: Position) -> Bool {
+  is_rival = other != position
+    and other.bark_year > present - @widths.size
+    and (other.gap is none or (other.gap is some(gap) and 0 < gap < beam.size))
+  not is_rival or @defined_score(beam, other) < @defined_score(beam, position)
+}
+
+pub fn Record.is_best_match(self, beam: [Width], position: Position) -> Bool {
+  claim if result { @outscores_all(beam, position) }
+
+  best = @score(beam, position)
+  for bark_year in @first_year()..present + 1 {
+    invariant every other: Position {
+      if other.bark_year < bark_year { @outscores(beam, position, other) }
+    }
+
+    for gap in 0..max(beam.size, 1) {
+      invariant every other: Position {
+        if other.bark_year == bark_year and (other.gap else 0) < gap {
+          @outscores(beam, position, other)
+        }
+      }
+
+      rival = Position { bark_year, gap: if gap == 0 { none } else { gap } }
+      if rival != position and @score(beam, rival) >= best { return false }
+    }
+  }
+
+  true
+}
+
+// Returns the record with the beam's rings added for the years before it began. It goes back as far
+// as the beam has a ring for every year.
+pub fn Record.extended(self, beam: [Width], position: Position) -> Record {
+  claim result.widths.size >= @widths.size and result.widths[..@widths.size] == @widths
+  claim every age in @widths.size..result.widths.size {
+    position.ring_in(present - age, beam.size) is some(ring) and result.widths[age] == beam[ring]
+  }
+
+  var widths = @widths
+  while widths.size < present and position.ring_in(present - widths.size, beam.size) is some(ring) {
+    widths.push(beam[ring])
+  }
+
+  Record { widths }
+}
