@@ -123,10 +123,7 @@ pub fn Record.is_best_match(self, beam: [Width], position: Position) -> Bool {
 // Returns the record with the beam's rings added for the years before it began. It goes back as far
 // as the beam has a ring for every year.
 pub fn Record.extended(self, beam: [Width], position: Position) -> Record {
-  claim result.widths.size >= @widths.size and result.widths[..@widths.size] == @widths
-  claim every age in @widths.size..result.widths.size {
-    position.ring_in(present - age, beam.size) is some(ring) and result.widths[age] == beam[ring]
-  }
+  claim result.adds_to(self, beam, position)
 
   var widths = @widths
   while widths.size < present and position.ring_in(present - widths.size, beam.size) is some(ring) {
@@ -134,4 +131,13 @@ pub fn Record.extended(self, beam: [Width], position: Position) -> Record {
   }
 
   Record { widths }
+}
+
+// Every year of `before` is unchanged, and each new year has the beam's ring for that year.
+pub spec fn Record.adds_to(self, before: Record, beam: [Width], position: Position) -> Bool {
+  @widths.size >= before.widths.size
+    and @widths[..before.widths.size] == before.widths
+    and every age in before.widths.size..@widths.size {
+      position.ring_in(present - age, beam.size) is some(ring) and @widths[age] == beam[ring]
+    }
 }

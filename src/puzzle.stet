@@ -1,0 +1,75 @@
+// A puzzle that's fit to offer. `Puzzle.of` is the only way to make one, and it refuses the rest.
+import ./record { Record }
+import ./rings { Position, Width, Year }
+
+// Where a beam came from.
+pub table Source | title: Str           | is_barn: Bool {
+  bridge         | "Bridge pile"        | false
+  chapel         | "Chapel rafter"      | false
+  crag_barn      | "Crag Barn cruck"    | true
+  granary        | "Granary post"       | false
+  holt_barn      | "Holt Barn tie beam" | true
+  inn            | "Inn mantel"         | false
+  mill           | "Mill lintel"        | false
+  tithe_barn     | "Tithe Barn purlin"  | true
+}
+
+pub data Beam { source: Source, rings: List<Width>, truth: Position }
+
+// The beams are in the order that they can be dated, and `records[n]` is the record once the first
+// n have been.
+pub type Puzzle { pub readonly beams: List<Beam>, pub readonly records: List<Record> }
+  claim @beams.size > 0 and @records.size == @beams.size + 1
+
+  // There's a chain of overlapping beams, each with a true match that outscores the other
+  // positions.
+  claim every n in 0..@beams.size { is_link(@records[n], @beams[n], @records[n + 1]) }
+
+  // No beam overlaps enough before its turn, so those are the only records that it's dated on.
+  claim every n in 0..@beams.size {
+    every earlier in 0..n { not @records[earlier].overlaps_enough(@beams[n].truth) }
+  }
+
+  // The chain ends at a barn, and nothing in it is older.
+  claim @beams[@beams.size - 1].source.is_barn
+  claim every beam in @beams {
+    beam.truth.bark_year >= @beams[@beams.size - 1].truth.bark_year
+  }
+
+pub spec fn is_link(before: Record, beam: Beam, after: Record) -> Bool {
+  before.allows(beam.rings, beam.truth)
+    and before.overlaps_enough(beam.truth)
+    and before.outscores_all(beam.rings, beam.truth)
+    and after.widths.size > before.widths.size
+    and after.adds_to(before, beam.rings, beam.truth)
+}
+
+pub fn Puzzle.of(living_tree: Record, beams: [Beam]) -> Puzzle? {
+  barn = try beams.last()
+  if not barn.source.is_barn { return none }
+  if beams.any(beam => beam.truth.bark_year < barn.truth.bark_year) { return none }
+
+  var records: List<Record> = [living_tree]
+  for n, beam in beams {
+    if records[..n].any(earlier => earlier.overlaps_enough(beam.truth)) { return none }
+    records.push(try link(records[n], beam))
+  }
+
+  Puzzle { beams, records }
+}
+
+// Returns the record once the beam is dated, if it's a fair next link.
+fn link(before: Record, beam: Beam) -> Record? {
+  claim if result is some(after) { is_link(before, beam, after) }
+
+  if not before.allows(beam.rings, beam.truth) { return none }
+  if not before.overlaps_enough(beam.truth) { return none }
+  if not before.is_best_match(beam.rings, beam.truth) { return none }
+  after = before.extended(beam.rings, beam.truth)
+  if after.widths.size > before.widths.size { after } else { none }
+}
+
+pub fn Puzzle.oldest_barn(self) -> read Beam { @beams[@beams.size - 1] }
+
+// A barn went up in the year that its timber was felled.
+pub fn Puzzle.barn_year(self) -> Year { @oldest_barn().truth.bark_year }

@@ -1,0 +1,38 @@
+import ./samples { barn, beam, living_tree, mill, small_puzzle, widths }
+
+fn is_offered(beams: [Beam]) -> Bool { Puzzle.of(living_tree(), beams) is not none }
+
+test "a fair chain is offered, with the record at each step" {
+  puzzle = small_puzzle()
+  expect puzzle.records.map(record => record.first_year()) == [1970, 1940, 1915]
+  expect puzzle.records[2].widths == widths(2026, 1915)
+  expect puzzle.barn_year() == 1965
+}
+
+test "a chain has to end at a barn" { expect not is_offered([]) and not is_offered([mill()]) }
+
+test "a link needs twenty years of overlap" {
+  expect is_offered([mill(), beam(:holt_barn, 1959, 1915)])
+  expect not is_offered([mill(), beam(:holt_barn, 1958, 1915)])
+  expect not is_offered([barn()])
+}
+
+test "each beam has to lengthen the record" {
+  expect is_offered([mill(), beam(:holt_barn, 1965, 1939)])
+  expect not is_offered([mill(), beam(:holt_barn, 1965, 1940)])
+}
+
+test "a beam mustn't be datable before its turn" {
+  expect is_offered([mill(), beam(:holt_barn, 1988, 1915)])
+  expect not is_offered([mill(), beam(:holt_barn, 1989, 1915)])
+}
+
+test "a true match that another position beats isn't offered" {
+  lookalike = Beam { ..barn(), rings: widths(2020, 1990) + widths(1934, 1915) }
+  expect not is_offered([mill(), lookalike])
+}
+
+test "a missing ring that's put in the wrong place isn't offered" {
+  misplaced = Beam { ..mill(), truth: Position { bark_year: 2000, gap: each(none, 14, 16) } }
+  expect not is_offered([misplaced, barn()])
+}
