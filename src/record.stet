@@ -12,6 +12,12 @@ pub type Record { pub readonly widths: List<Width> } where 1 <= widths.size <= p
 
 pub type Fit = agrees | clashes | off_record
 
+// What a score suggests. Part of a beam matches if it's `promising`, as when a ring is missing.
+pub type Verdict = too_short | poor | promising | strong
+
+const promising_score = 2
+const strong_score = 15
+
 pub fn Record.of_living_tree(widths: [Width]) -> Record {
   require 1 <= widths.size <= present
 
@@ -83,6 +89,18 @@ pub fn Record.allows(self, beam: [Width], position: Position) -> Bool {
 // Whether the record goes far enough back from the bark ring to date a beam by.
 pub fn Record.overlaps_enough(self, position: Position) -> Bool {
   position.bark_year - @first_year() + 1 >= min_overlap
+}
+
+pub fn Record.verdict(self, beam: [Width], position: Position) -> Verdict {
+  if not @overlaps_enough(position) { return :too_short }
+  points = @score(beam, position)
+  if points >= strong_score {
+    :strong
+  } else if points >= promising_score {
+    :promising
+  } else {
+    :poor
+  }
 }
 
 pub spec fn Record.outscores_all(self, beam: [Width], position: Position) -> Bool {

@@ -46,3 +46,12 @@ test "the added years allow for a missing ring" {
   longer = sample().extended([9, 29, 5, 6], Position { bark_year: 2021, gap: 1 })
   expect longer.width_in(2018) == 5 and longer.width_in(2017) == 6 and longer.first_year() == 2017
 }
+
+test "a verdict follows the score, once there's enough overlap" {
+  record = Record.of_living_tree(List.filled(30, 10))
+  at = Position { bark_year: 2026 }
+  expect record.verdict(List.filled(15, 10), at) == :strong
+  expect record.verdict(List.filled(each(2, 14), 10), at) == :promising
+  expect record.verdict([10], at) == :poor
+  expect record.verdict(List.filled(19, 10), Position { bark_year: 2015 }) == :too_short
+}

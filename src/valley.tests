@@ -1,0 +1,67 @@
+test "the same number gives the same puzzle, and another gives another" {
+  expect puzzle_for(7).beams == puzzle_for(7).beams
+  expect puzzle_for(7).beams != puzzle_for(8).beams
+}
+
+test "every tree is narrow in just the dry years, and only a dry year loses its ring" {
+  (valley, puzzle) = invent(each(0..12))
+  for age, width in puzzle.records[0].widths {
+    expect is_narrow(width) == (valley.weather[age] is :dry)
+  }
+
+  for beam in puzzle.beams {
+    for ring, width in beam.rings {
+      expect is_narrow(width) == (valley.weather_in(beam.truth.year_of(ring)) is :dry)
+    }
+
+    if beam.truth.missing_year() is some(year) { expect valley.weather_in(year) is :dry }
+  }
+}
+
+test "a valley has eight beams, three lacking a ring, and centuries of record" {
+  puzzle = puzzle_for(each(0, 1, -1, Int.max_value(), Int.min_value()))
+  expect Set.of(puzzle.beams.map(beam => beam.source.name)).size == 8 and puzzle.beams.size == 8
+  expect puzzle.beams.count(beam => beam.truth.gap is not none) == 3
+  expect puzzle.beams[0].truth.gap is none
+  expect 280 <= puzzle.records[8].widths.size <= max_years
+}
+
+// The score by the README's words. A missing ring is a blank in the row of years.
+fn plain_score(record: [Width], row: [Width?], bark_age: Int) -> Int {
+  var points = 0
+  for at, slot in row {
+    if slot is some(width) {
+      if record.get(bark_age + at) is some(known) {
+        points += if (known - width).abs() <= 3 { 1 } else { -1 }
+      }
+    } else {
+      points -= 1
+    }
+  }
+
+  points
+}
+
+test "a plain search for the top score finds each true match, and no tie" {
+  puzzle = puzzle_for(each(20..23))
+  for n, beam in puzzle.beams {
+    record = puzzle.records[n].widths
+    var top = -1000, winners = List<Position>()
+    for blank in 0..beam.rings.size {
+      var row: List<Width?> = beam.rings.map(width => some(width))
+      if blank > 0 { row.insert(blank, none) }
+      for age in 0..record.size {
+        points = plain_score(record, row, age)
+        if points > top { (top, winners) = (points, []) }
+        if points == top {
+          winners.push(Position {
+            bark_year: 2026 - age,
+            gap: if blank > 0 { blank } else { none },
+          })
+        }
+      }
+    }
+
+    expect winners == [beam.truth]
+  }
+}
