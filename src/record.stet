@@ -143,7 +143,7 @@ pub fn Record.is_best_match(self, beam: [Width], position: Position) -> Bool {
 pub fn Record.extended(self, beam: [Width], position: Position) -> Record {
   claim result.adds_to(self, beam, position)
 
-  var widths = @widths
+  var widths = copy @widths
   while widths.size < present and position.ring_in(present - widths.size, beam.size) is some(ring) {
     widths.push(beam[ring])
   }
