@@ -32,6 +32,9 @@ type Weather = dry | fair(UsualWidth)
 // The weather counts back from the present.
 type Valley { weather: List<Weather> }
 
+// It's short enough to pass on to a friend.
+pub fn random_number() -> Int { 1 + Random.below(99_999) }
+
 // The same number always gives the same puzzle.
 pub fn puzzle_for(number: Int) -> Puzzle { invent(number).1 }
 

@@ -1,0 +1,94 @@
+// Draws the record above the beam, with one bar for each year and the past on the left.
+import extra/tui { Frame, Style }
+import ./colors
+import ./record { Record }
+import ./rings { Position, Width, Year, is_narrow, max_width }
+
+// The columns on the left, for the labels.
+const gutter = 7
+const max_bar_rows = 8
+const eighths = [" ", "▁", "▂", "▃", "▄", "▅", "▆", "▇", "█"]
+
+pub data Scene { record: read Record, beam: [Width], position: Position }
+
+fn Scene.beam_width_in(self, year: Year) -> Width? {
+  @position.ring_in(year, @beam.size).map(ring => @beam[ring])
+}
+
+// The rows that a set of bars fills.
+data Band { top: Int, rows: Int }
+
+fn Band.end(self) -> Int { @top + @rows }
+
+pub fn draw_wide(edit frame: Frame, scene: Scene, middle_year: Int) {
+  rows = min((frame.rows - 3) / 2, max_bar_rows)
+  upper = Band { top: 1, rows }
+  lower = Band { top: upper.end() + 1, rows }
+  draw_labels(edit frame, upper, lower)
+
+  years = frame.columns - gutter
+  first_year = middle_year - years / 2
+  for offset in 0..years {
+    year = Year.of(first_year + offset) else continue
+    column = gutter + offset
+    if year % 10 == 0 and offset + 5 <= years { frame.put(column, 0, "╷{year}", colors.faint) }
+
+    known = scene.record.width_in(year)
+    width = scene.beam_width_in(year)
+    lines_up =
+      known is some(above) and width is some(below) and is_narrow(above) and is_narrow(below)
+    line = if lines_up { "┃" } else { "┊" }
+    if known is some(above) {
+      draw_wide_ring(edit frame, column, upper, above, line, colors.record)
+    }
+
+    if width is some(below) {
+      draw_wide_ring(edit frame, column, lower, below, line, colors.beam)
+    }
+
+    if lines_up { frame.put(column, upper.end(), line, colors.dry) }
+  }
+
+  bark_year = scene.position.bark_year
+  label = "bark {bark_year}┘"
+  frame.put(
+    gutter + bark_year - first_year - label.char_count() + 1,
+    lower.end(),
+    label,
+    colors.beam,
+  )
+}
+
+fn draw_labels(edit frame: Frame, upper: Band, lower: Band) {
+  frame.put(0, upper.end() - 1, "record", colors.record)
+  frame.put(0, lower.end() - 1, "beam", colors.beam)
+}
+
+// A narrow ring is too small to catch the eye, so it gets a line above it.
+fn draw_wide_ring(
+  edit frame: Frame,
+  column: Int,
+  band: Band,
+  width: Width,
+  line: Str,
+  style: Style,
+) {
+  if is_narrow(width) {
+    for row in band.top..band.end() { frame.put(column, row, line, colors.dry) }
+  }
+
+  draw_bar(edit frame, column, 1, band, width, style)
+}
+
+fn draw_bar(edit frame: Frame, column: Int, columns: Size, band: Band, width: Width, style: Style) {
+  height = (width * band.rows * 8).ceil_div(max_width)
+  for level in 0..height.ceil_div(8) {
+    cells = eighths[min(height - level * 8, 8)].repeat(columns)
+    frame.put(
+      column,
+      band.end() - 1 - level,
+      cells,
+      if is_narrow(width) { colors.dry } else { style },
+    )
+  }
+}

@@ -1,0 +1,35 @@
+// The years 2026 back to 2019. 2023 was dry.
+fn sample() -> Record { Record.of_living_tree([8, 16, 32, 2, 24, 8, 16, 32]) }
+
+fn trimmed_lines(frame: Frame) -> List<Text> {
+  frame.text().lines().map(line => "{line.trim_end()}")
+}
+
+fn wide(beam: [Width], position: Position) -> List<Text> {
+  var frame = Frame.new((19, 7))
+  record = sample()
+  draw_wide(edit frame, Scene { record, beam, position }, 2023)
+  trimmed_lines(frame)
+}
+
+test "narrow rings in the same year are joined by a solid line" {
+  expect wide([32, 2, 24, 8, 16, 32, 8], Position { bark_year: 2024 }) == [
+    "          ╷2020",
+    "         █  ▄┃█",
+    "record   ██▄█▁██▄",
+    "             ┃",
+    "         █  ▄┃█",
+    "beam    ▄██▄█▁█",
+    "     bark 2024┘",
+  ]
+}
+
+test "narrow rings in different years have dotted lines" {
+  expect wide([32, 2, 24], Position { bark_year: 2025 })[1..6] == [
+    "         █  ▄┊█",
+    "record   ██▄█▁██▄",
+    "",
+    "             ▄┊█",
+    "beam         █▁█",
+  ]
+}
