@@ -1,12 +1,15 @@
 // The workbench: which beam the player holds, where she has laid it, and what she can do with it.
 import ./game { Game }
 import ./puzzle { Beam, Puzzle, Source }
-import ./record { min_overlap }
+import ./record { Verdict, min_overlap }
 import ./rings { Position, present }
 
 // How far the bark ring can get from the middle of the chart before the chart scrolls.
 const room_before = 12
 const room_after = 34
+
+// What came of the player's last move.
+pub type Notice = dated(beam: Size) | refused(Verdict)
 
 pub type App {
   pub readonly valley: Int,
@@ -16,6 +19,7 @@ pub type App {
   // Each beam stays where it was left, while the player tries another.
   positions: List<Position> = [],
   pub readonly middle_year: Int = present,
+  pub readonly notice: Notice? = none,
 }
 
 pub fn App.new(valley: Int, take puzzle: Puzzle) -> App {
@@ -48,6 +52,7 @@ pub fn App.pick(edit self, step: Int) {
   undated = @undated()
   at = undated.find(@held) else panic("the beam in hand is undated")
   @held = undated[(at + step).floor_mod(undated.size)]
+  @notice = none
   @follow_beam()
 }
 
@@ -56,7 +61,19 @@ pub fn App.slide(edit self, years: Int) {
   first_year = @game.record().first_year()
   edit position = @positions[@held]
   position.bark_year = (position.bark_year + years).clamp(first_year, present)
+  @notice = none
   @follow_beam()
+}
+
+// Dates the beam in hand to where it lies.
+pub fn App.date(edit self) {
+  position = @position()
+  if @game.date(@held, position) {
+    @notice = :dated(@held)
+    @lay_out_beams()
+  } else {
+    @notice = :refused(@game.record().verdict(@beam().rings, position))
+  }
 }
 
 fn App.follow_beam(edit self) {

@@ -2,7 +2,8 @@
 import extra/tui { Frame, Style }
 import ./colors
 import ./record { Record }
-import ./rings { Position, Width, Year, is_narrow, max_width }
+import ./rings { Position, Width, Year, is_narrow, max_width, present }
+import ./valley { max_years }
 
 // The columns on the left, for the labels.
 const gutter = 7
@@ -91,4 +92,31 @@ fn draw_bar(edit frame: Frame, column: Int, columns: Size, band: Band, width: Wi
       if is_narrow(width) { colors.dry } else { style },
     )
   }
+}
+
+// Draws a span of years on one row, at a scale that the longest record fits.
+pub fn draw_span(edit frame: Frame, row: Int, first: Int, last: Int, cell: Str, style: Style) {
+  from = max(overview_column(frame, first), gutter)
+  to = overview_column(frame, last)
+  for column in from..=to { frame.put(column, row, cell, style) }
+}
+
+fn overview_column(frame: Frame, year: Int) -> Int {
+  frame.columns - 1 - (present - year) * (frame.columns - gutter) / max_years
+}
+
+// Shows the whole record at once, and where the beam lies on it.
+pub fn draw_overview(edit frame: Frame, scene: Scene) {
+  position = scene.position
+  frame.put(0, 0, "years", colors.faint)
+  draw_span(edit frame, 0, present - max_years + 1, present, "·", colors.faint)
+  draw_span(edit frame, 0, scene.record.first_year(), present, "━", colors.record)
+  draw_span(
+    edit frame,
+    0,
+    position.year_of(scene.beam.size - 1),
+    position.bark_year,
+    "▒",
+    colors.beam,
+  )
 }

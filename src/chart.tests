@@ -33,3 +33,11 @@ test "narrow rings in different years have dotted lines" {
     "beam         █▁█",
   ]
 }
+
+test "the overview shows the record and the beam to scale" {
+  var frame = Frame.new((gutter + 13, 1))  // A column is 34 years.
+  record = Record.of_living_tree(List.filled(34 * 4, 10))
+  beam = List.filled(34 * 2, Width(10))
+  draw_overview(edit frame, Scene { record, beam, position: Position { bark_year: 2026 - 34 * 3 } })
+  expect trimmed_lines(frame) == ["years  ········▒▒━━━"]
+}

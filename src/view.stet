@@ -5,8 +5,8 @@ import ./app { App }
 import ./chart { Scene }
 import ./colors
 import ./puzzle { Beam }
-import ./record { Verdict }
-import ./rings { present }
+import ./record { Verdict, min_overlap }
+import ./rings { Position, present }
 
 const min_columns = 80
 const min_rows = 24
@@ -18,6 +18,8 @@ pub fn show(edit app: App) {
   ui.with_size((columns, rows) => {
     if columns < min_columns or rows < min_rows {
       ui.text("Make the terminal at least {min_columns} by {min_rows}, or press q to quit.")
+    } else if app.game.is_shed_empty() {
+      ui.text("Every beam is dated.")
     } else {
       workbench(edit app)
     }
@@ -28,15 +30,19 @@ pub fn show(edit app: App) {
 
 fn workbench(edit app: App) {
   title(app)
-  ui.canvas((edit frame) => {
-    scene = Scene { record: app.game.record(), beam: app.beam().rings, position: app.position() }
-    chart.draw_wide(edit frame, scene, app.middle_year)
-  })
-
+  ui.canvas(height: :fixed(1), (edit frame) => chart.draw_overview(edit frame, scene(app)))
+  ui.canvas((edit frame) => chart.draw_wide(edit frame, scene(app), app.middle_year))
   score_line(app)
+  notice_line(app)
   ui.separator()
   ui.canvas(height: :fixed(shed_rows), (edit frame) => draw_shed(edit frame, app))
-  key_line([("←→", "slide"), ("PgUp PgDn", "by ten"), ("↑↓", "beam"), ("q", "quit")])
+  key_line([
+    ("←→", "slide"),
+    ("PgUp PgDn", "by ten"),
+    ("↑↓", "beam"),
+    ("Enter", "date it"),
+    ("q", "quit"),
+  ])
 
   if ui.is_pressed(:left) { app.slide(-1) }
   if ui.is_pressed(:right) { app.slide(1) }
@@ -44,6 +50,11 @@ fn workbench(edit app: App) {
   if ui.is_pressed(:page_down) { app.slide(10) }
   if ui.is_pressed(:up) { app.pick(-1) }
   if ui.is_pressed(:down) { app.pick(1) }
+  if ui.is_pressed(:enter) { app.date() }
+}
+
+fn scene(app: App) -> Scene {
+  Scene { record: app.game.record(), beam: app.beam().rings, position: app.position() }
 }
 
 fn title(app: App) {
@@ -51,6 +62,7 @@ fn title(app: App) {
     ui.label("Dating Old Timbers", style: colors.heading)
     ui.label("valley {app.valley}", style: colors.faint)
     ui.spacer()
+    ui.label(app.game.mistakes.with_noun("mistake", "mistakes"), style: colors.faint)
     ui.label("record {app.game.record().first_year()}–{present}", style: colors.record)
   })
 }
@@ -62,17 +74,45 @@ table verdict_look(verdict: Verdict) -> (Str, Style) {
   :strong    => ("a strong match", colors.good)
 }
 
+fn span(beam: Beam, position: Position) -> Text {
+  "{position.year_of(beam.rings.size - 1)}–{position.bark_year}"
+}
+
 fn score_line(app: App) {
   record = app.game.record()
   beam = app.beam()
   position = app.position()
   (words, style) = verdict_look(record.verdict(beam.rings, position))
-  span = "{position.year_of(beam.rings.size - 1)}–{position.bark_year}"
   ui.styled_text([
-    Run { text: "{beam.source.title} at {span}".pad_end(34), style: colors.beam },
+    Run { text: "{beam.source.title} at {span(beam, position)}".pad_end(34), style: colors.beam },
     Run { text: "score " + "{record.score(beam.rings, position)}".pad_start(3) + "  " },
     Run { text: words, style },
   ])
+}
+
+fn notice_line(app: App) {
+  match app.notice {
+    none => ui.label("")
+    some(:dated(index)) => {
+      beam = app.game.puzzle.beams[index]
+      reach = "The record now reaches {app.game.record().first_year()}."
+      ui.label(
+        "✓ {beam.source.title}: felled in {beam.truth.bark_year}. {reach}",
+        style: colors.good,
+      )
+    }
+    some(:refused(verdict)) => ui.label("✗ {refusal(verdict)}", style: colors.dry)
+  }
+}
+
+// This says no more than the score does, so a wrong date doesn't buy a clue.
+fn refusal(verdict: Verdict) -> Text {
+  match verdict {
+    :too_short => "A beam has to share at least {min_overlap} years with the record."
+    :poor => "The rings don't match here. Slide it on, or try another beam."
+    :promising => "Only part of it matches. Zoom in: is a ring missing?"
+    :strong => "Close, but not the true match. Zoom in, and look where the rings clash."
+  }
 }
 
 // The marks on a beam show how it was cut, which hints at its age.
@@ -85,7 +125,9 @@ fn draw_shed(edit frame: Frame, app: App) {
   for slot, index in app.shed() {
     beam = app.game.puzzle.beams[index]
     name = beam.source.title.pad_end(20)
-    (line, style) = if index == app.held {
+    (line, style) = if app.game.is_dated(index) {
+      ("✓ {name}{span(beam, beam.truth)}", colors.record)
+    } else if index == app.held {
       ("▸ {name}{tool_marks(beam)}", Style { ..colors.beam, bold: true })
     } else {
       ("  {name}{tool_marks(beam)}", colors.plain)

@@ -1,6 +1,8 @@
 // A Session runs the view with no terminal.
-import ./samples { small_puzzle }
+import ./puzzle { Puzzle }
+import ./samples { barn, living_tree, small_puzzle }
 
+const enter = "\r"
 const up = "\x1b[A"
 const down = "\x1b[B"
 const right = "\x1b[C"
@@ -55,4 +57,28 @@ test "a small terminal asks for more room, and q still quits" {
   expect player.press("").contains("at least 80 by 24")
   _ = player.press("q")
   expect player.session.has_quit()
+}
+
+test "a wrong date is refused and counted, and the notice goes at the next move" {
+  screen = screen_after(enter)
+  expect screen.contains("✗ The rings don't match here") and screen.contains("1 mistake ")
+  expect screen.contains("record 1970–2026")
+  expect not screen_after(enter + each(right, down)).contains("✗")
+}
+
+test "too short an overlap is refused, and isn't counted" {
+  screen = screen_after(left + enter)
+  expect screen.contains("at least 20 years") and screen.contains("0 mistakes")
+}
+
+test "a right date lengthens the record, and takes the beam out of play" {
+  whole_mill = samples.beam(:mill, 2000, 1940)
+  var player = Player.new()
+  player.app = App.new(1, Puzzle.of(living_tree(), [whole_mill, barn()]) else panic("it's fair"))
+  expect player.press(down + page_down + right).contains("score  31  a strong match")
+
+  screen = player.press(enter)
+  expect screen.contains("✓ Mill lintel: felled in 2000. The record now reaches 1940.")
+  expect screen.contains("record 1940–2026") and screen.contains("✓ Mill lintel         1940–2000")
+  expect player.press(down).contains("Holt Barn tie beam at 1909–1959")
 }
