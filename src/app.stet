@@ -19,6 +19,9 @@ pub type App {
   // Each beam stays where it was left, while the player tries another.
   positions: List<Position> = [],
   pub readonly middle_year: Int = present,
+  // While she's zoomed in, this is how many years before the bark the lens is. It's always a year
+  // that could be the missing one.
+  pub readonly lens: Size? = none,
   pub readonly notice: Notice? = none,
 }
 
@@ -43,6 +46,7 @@ fn App.undated(self) -> List<Size> { @shed().filter(beam => not @game.is_dated(b
 fn App.lay_out_beams(edit self) {
   start = Position { bark_year: @game.record().first_year() + min_overlap - 1 }
   @positions = List.filled(@game.puzzle.beams.size, start)
+  @lens = none
   @middle_year = start.bark_year + 3
   if @undated().first() is some(first) { @held = first }
 }
@@ -52,6 +56,7 @@ pub fn App.pick(edit self, step: Int) {
   undated = @undated()
   at = undated.find(@held) else panic("the beam in hand is undated")
   @held = undated[(at + step).floor_mod(undated.size)]
+  @lens = none
   @notice = none
   @follow_beam()
 }
@@ -63,6 +68,33 @@ pub fn App.slide(edit self, years: Int) {
   position.bark_year = (position.bark_year + years).clamp(first_year, present)
   @notice = none
   @follow_beam()
+}
+
+// The lens starts on the mark if there is one, and otherwise in the middle of the overlap.
+pub fn App.toggle_zoom(edit self) {
+  if @lens is not none {
+    @lens = none
+    return
+  }
+
+  position = @position()
+  overlap = min(position.bark_year - @game.record().first_year() + 1, @beam().rings.size)
+  @put_lens(position.gap else overlap / 2)
+}
+
+pub fn App.move_lens(edit self, years: Int) {
+  if @lens is some(lens) { @put_lens(lens - years) }
+}
+
+// The lens stops just short of the beam's ends.
+fn App.put_lens(edit self, lens: Int) { @lens = lens.clamp(1, @beam().rings.size - 1) }
+
+// Marks the year under the lens as the one with no ring, or takes that mark away.
+pub fn App.toggle_mark(edit self) {
+  lens = @lens else return
+  edit position = @positions[@held]
+  position.gap = if position.gap == lens { none } else { lens }
+  @notice = none
 }
 
 // Dates the beam in hand to where it lies.

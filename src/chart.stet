@@ -1,12 +1,13 @@
 // Draws the record above the beam, with one bar for each year and the past on the left.
 import extra/tui { Frame, Style }
 import ./colors
-import ./record { Record }
+import ./record { Fit, Record }
 import ./rings { Position, Width, Year, is_narrow, max_width, present }
 import ./valley { max_years }
 
 // The columns on the left, for the labels.
 const gutter = 7
+const close_columns_per_year = 3
 const max_bar_rows = 8
 const eighths = [" ", "▁", "▂", "▃", "▄", "▅", "▆", "▇", "█"]
 
@@ -48,6 +49,9 @@ pub fn draw_wide(edit frame: Frame, scene: Scene, middle_year: Int) {
     }
 
     if lines_up { frame.put(column, upper.end(), line, colors.dry) }
+    if scene.position.missing_year() == year {
+      frame.put(column, lower.end() - 1, "∅", colors.heading)
+    }
   }
 
   bark_year = scene.position.bark_year
@@ -58,6 +62,52 @@ pub fn draw_wide(edit frame: Frame, scene: Scene, middle_year: Int) {
     label,
     colors.beam,
   )
+}
+
+table fit_mark(fit: Fit) -> (Str, Style) {
+  :agrees     => ("=", colors.good)
+  :clashes    => ("✗", colors.dry)
+  :off_record => ("", colors.plain)
+}
+
+// Draws the years around the lens, with each ring's width and whether it agrees with the record.
+pub fn draw_close(edit frame: Frame, scene: Scene, lens_year: Int) {
+  rows = min((frame.rows - 5) / 2, max_bar_rows)
+  upper = Band { top: 1, rows }
+  seam = upper.end() + 1
+  lower = Band { top: seam + 2, rows }
+  draw_labels(edit frame, upper, lower)
+
+  years = (frame.columns - gutter) / close_columns_per_year
+  for offset in 0..years {
+    year = Year.of(lens_year - years / 2 + offset) else continue
+    column = gutter + offset * close_columns_per_year
+    if year % 5 == 0 and offset + 2 <= years { frame.put(column, 0, "╷{year}", colors.faint) }
+
+    if scene.record.width_in(year) is some(known) {
+      draw_bar(edit frame, column, 2, upper, known, colors.record)
+      frame.put(column, seam - 1, "{known}".pad_start(2), colors.record)
+    }
+
+    if scene.beam_width_in(year) is some(width) {
+      (mark, style) = fit_mark(scene.record.fit(width, year))
+      frame.put(column + 1, seam, mark, style)
+      frame.put(column, seam + 1, "{width}".pad_start(2), colors.beam)
+      draw_bar(edit frame, column, 2, lower, width, colors.beam)
+    }
+
+    is_missing = scene.position.missing_year() == year
+    if is_missing { frame.put(column + 1, seam + 1, "∅", colors.heading) }
+    if year == lens_year {
+      for row in seam - 1..=seam + 1 {
+        frame.put(column - 1, row, "[", colors.heading)
+        frame.put(column + 2, row, "]", colors.heading)
+      }
+
+      note = if is_missing { ", no ring" } else { "" }
+      frame.put(column, lower.end(), "▲ {year}{note}", colors.heading)
+    }
+  }
 }
 
 fn draw_labels(edit frame: Frame, upper: Band, lower: Band) {

@@ -41,3 +41,32 @@ test "the overview shows the record and the beam to scale" {
   draw_overview(edit frame, Scene { record, beam, position: Position { bark_year: 2026 - 34 * 3 } })
   expect trimmed_lines(frame) == ["years  ········▒▒━━━"]
 }
+
+fn close(position: Position) -> List<Text> {
+  var frame = Frame.new((31, 7))
+  record = sample()
+  draw_close(edit frame, Scene { record, beam: [16, 32, 24, 8, 16], position }, 2023)
+  trimmed_lines(frame)
+}
+
+test "zoomed in, the rings clash from the missing year back" {
+  expect close(Position { bark_year: 2025 }) == [
+    "          ╷2020          ╷2025",
+    "record ██ ▄▄ ▂▂ ▆▆ ▁▁ ██ ▄▄ ▂▂",
+    "       32 16  8 24[ 2]32 16  8",
+    "              ✗  ✗[ ✗] =  =",
+    "             16  8[24]32 16",
+    "beam         ▄▄ ▂▂ ▆▆ ██ ▄▄",
+    "                   ▲ 2023",
+  ]
+}
+
+test "zoomed in, a mark moves the earlier rings back into line" {
+  expect close(Position { bark_year: 2025, gap: 2 })[2..] == [
+    "       32 16  8 24[ 2]32 16  8",
+    "           =  =  =[  ] =  =",
+    "          16  8 24[ ∅]32 16",
+    "beam      ▄▄ ▂▂ ▆▆    ██ ▄▄",
+    "                   ▲ 2023, no r",
+  ]
+}

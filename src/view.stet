@@ -13,6 +13,24 @@ const min_rows = 24
 const shed_rows = 4
 const shed_column_width = 40
 
+const wide_keys: List<(Str, Str)> = [
+  ("←→", "slide"),
+  ("PgUp PgDn", "by ten"),
+  ("↑↓", "beam"),
+  ("z", "zoom"),
+  ("Enter", "date"),
+  ("q", "quit"),
+]
+
+const close_keys: List<(Str, Str)> = [
+  ("←→", "slide"),
+  (", .", "lens"),
+  ("m", "missing ring"),
+  ("z", "zoom out"),
+  ("Enter", "date"),
+  ("q", "quit"),
+]
+
 // This runs again after every key, so it changes the state only inside a handler.
 pub fn show(edit app: App) {
   ui.with_size((columns, rows) => {
@@ -31,18 +49,16 @@ pub fn show(edit app: App) {
 fn workbench(edit app: App) {
   title(app)
   ui.canvas(height: :fixed(1), (edit frame) => chart.draw_overview(edit frame, scene(app)))
-  ui.canvas((edit frame) => chart.draw_wide(edit frame, scene(app), app.middle_year))
+  ui.canvas((edit frame) => match app.lens {
+    none => chart.draw_wide(edit frame, scene(app), app.middle_year)
+    some(lens) => chart.draw_close(edit frame, scene(app), app.position().bark_year - lens)
+  })
+
   score_line(app)
   notice_line(app)
   ui.separator()
   ui.canvas(height: :fixed(shed_rows), (edit frame) => draw_shed(edit frame, app))
-  key_line([
-    ("←→", "slide"),
-    ("PgUp PgDn", "by ten"),
-    ("↑↓", "beam"),
-    ("Enter", "date it"),
-    ("q", "quit"),
-  ])
+  key_line(if app.lens is none { wide_keys } else { close_keys })
 
   if ui.is_pressed(:left) { app.slide(-1) }
   if ui.is_pressed(:right) { app.slide(1) }
@@ -50,6 +66,10 @@ fn workbench(edit app: App) {
   if ui.is_pressed(:page_down) { app.slide(10) }
   if ui.is_pressed(:up) { app.pick(-1) }
   if ui.is_pressed(:down) { app.pick(1) }
+  if ui.is_pressed(:char('z')) { app.toggle_zoom() }
+  if ui.is_pressed(:char(',')) { app.move_lens(-1) }
+  if ui.is_pressed(:char('.')) { app.move_lens(1) }
+  if ui.is_pressed(:char('m')) { app.toggle_mark() }
   if ui.is_pressed(:enter) { app.date() }
 }
 

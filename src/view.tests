@@ -82,3 +82,39 @@ test "a right date lengthens the record, and takes the beam out of play" {
   expect screen.contains("record 1940–2026") and screen.contains("✓ Mill lintel         1940–2000")
   expect player.press(down).contains("Holt Barn tie beam at 1909–1959")
 }
+
+// These keys lay the mill's beam at its true year, and zoom in on 1985, when it grew no ring.
+const mill_zoomed = down + page_down + right + "z"
+
+test "a beam with a ring missing is refused until that year is marked" {
+  var player = Player.new()
+  expect player.press(mill_zoomed).contains("▲ 1985")
+  expect player.press(enter).contains("✗ Only part of it matches")
+
+  marked = player.press("m")
+  expect marked.contains("▲ 1985, no ring") and marked.contains("Mill lintel at 1940–2000")
+  expect marked.contains("score  29  a strong match")
+  expect player.press(enter).contains("The record now reaches 1940")
+}
+
+test "a mark in the wrong year is close, and marking another year moves it" {
+  var player = Player.new()
+  expect player.press(mill_zoomed + each(",", ".") + "m" + enter).contains("✗ Close, but not")
+  expect player.app.game.dated == 0
+  step = if player.app.lens == 16 { "." } else { "," }
+  expect player.press(step + "m" + enter).contains("✓ Mill lintel")
+}
+
+test "m again takes the mark away, and it does nothing unless she's zoomed in" {
+  expect screen_after(mill_zoomed + each("mm", "zm")).contains("Mill lintel at 1941–2000")
+}
+
+test "the mark shows when she zooms out, and the lens comes back to it" {
+  expect screen_after(mill_zoomed + ",,mz").contains("∅")
+  expect screen_after(mill_zoomed + ",,m....zz").contains("▲ 1983, no ring")
+}
+
+test "the lens stops where a ring could still be missing" {
+  expect screen_after(mill_zoomed + ".".repeat(30)).contains("▲ 1999")
+  expect screen_after(mill_zoomed + ",".repeat(60)).contains("▲ 1941")
+}
