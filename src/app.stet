@@ -3,16 +3,19 @@ import ./game { Game }
 import ./puzzle { Beam, Puzzle, Source }
 import ./record { Verdict, min_overlap }
 import ./rings { Position, present }
+import ./valley
 
 // How far the bark ring can get from the middle of the chart before the chart scrolls.
 const room_before = 12
 const room_after = 34
 
+pub const year_digits = 4
+
 // What came of the player's last move.
-pub type Notice = dated(beam: Size) | refused(Verdict)
+pub type Notice = dated(beam: Size) | refused(Verdict) | wrong_year(Int)
 
 pub type App {
-  pub readonly valley: Int,
+  pub readonly valley_number: Int,
   pub readonly game: Game,
   // The beam in hand, as an index into the puzzle's beams.
   pub readonly held: Size = 0,
@@ -22,14 +25,17 @@ pub type App {
   // While she's zoomed in, this is how many years before the bark the lens is. It's always a year
   // that could be the missing one.
   pub readonly lens: Size? = none,
+  pub readonly typed_year: Text = "",
   pub readonly notice: Notice? = none,
 }
 
-pub fn App.new(valley: Int, take puzzle: Puzzle) -> App {
-  var app = App { valley, game: Game.new(puzzle) }
+pub fn App.new(valley_number: Int, take puzzle: Puzzle) -> App {
+  var app = App { valley_number, game: Game.new(puzzle) }
   app.lay_out_beams()
   app
 }
+
+pub fn App.in_valley(number: Int) -> App { App.new(number, valley.puzzle_for(number)) }
 
 pub fn App.beam(self) -> read Beam { @game.puzzle.beams[@held] }
 
@@ -111,4 +117,20 @@ pub fn App.date(edit self) {
 fn App.follow_beam(edit self) {
   bark_year = @position().bark_year
   @middle_year = @middle_year.clamp(bark_year - room_after, bark_year + room_before)
+}
+
+pub fn App.type_digit(edit self, digit: Char) {
+  require digit.is_digit()
+
+  if @typed_year.size < year_digits { @typed_year.push_char(digit) }
+}
+
+pub fn App.erase_digit(edit self) { _ = @typed_year.pop() }
+
+// A year that's only partly typed isn't an answer yet.
+pub fn App.name_year(edit self) {
+  if @typed_year.size < year_digits { return }
+  year = @typed_year.to_int() else panic("only digits are typed")
+  @typed_year.clear()
+  @notice = if @game.name_year(year) { none } else { :wrong_year(year) }
 }

@@ -37,8 +37,7 @@ fn run_on_screen(edit app: App) -> ui.Ending {
 
 fn main() -> u8 {
   options = cli.read<Options>("timbers") catch e { return cli.report(e) }
-  number = options.valley else valley.random_number()
-  var app = App.new(number, valley.puzzle_for(number))
+  var app = App.in_valley(options.valley else valley.random_number())
   ending = run_on_screen(edit app) catch e {
     return io.report(1, "timbers: can't use the terminal: {e}")
   }

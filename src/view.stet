@@ -4,6 +4,8 @@ import extra/tui { Frame, Run, Style }
 import ./app { App }
 import ./chart { Scene }
 import ./colors
+import ./ending
+import ./keys
 import ./puzzle { Beam }
 import ./record { Verdict, min_overlap }
 import ./rings { Position, present }
@@ -36,10 +38,9 @@ pub fn show(edit app: App) {
   ui.with_size((columns, rows) => {
     if columns < min_columns or rows < min_rows {
       ui.text("Make the terminal at least {min_columns} by {min_rows}, or press q to quit.")
-    } else if app.game.is_shed_empty() {
-      ui.text("Every beam is dated.")
     } else {
-      workbench(edit app)
+      title(app)
+      if app.game.is_shed_empty() { ending.show(edit app) } else { workbench(edit app) }
     }
   })
 
@@ -47,7 +48,6 @@ pub fn show(edit app: App) {
 }
 
 fn workbench(edit app: App) {
-  title(app)
   ui.canvas(height: :fixed(1), (edit frame) => chart.draw_overview(edit frame, scene(app)))
   ui.canvas((edit frame) => match app.lens {
     none => chart.draw_wide(edit frame, scene(app), app.middle_year)
@@ -58,7 +58,7 @@ fn workbench(edit app: App) {
   notice_line(app)
   ui.separator()
   ui.canvas(height: :fixed(shed_rows), (edit frame) => draw_shed(edit frame, app))
-  key_line(if app.lens is none { wide_keys } else { close_keys })
+  keys.line(if app.lens is none { wide_keys } else { close_keys })
 
   if ui.is_pressed(:left) { app.slide(-1) }
   if ui.is_pressed(:right) { app.slide(1) }
@@ -80,7 +80,7 @@ fn scene(app: App) -> Scene {
 fn title(app: App) {
   ui.row(gap: 2, () => {
     ui.label("Dating Old Timbers", style: colors.heading)
-    ui.label("valley {app.valley}", style: colors.faint)
+    ui.label("valley {app.valley_number}", style: colors.faint)
     ui.spacer()
     ui.label(app.game.mistakes.with_noun("mistake", "mistakes"), style: colors.faint)
     ui.label("record {app.game.record().first_year()}–{present}", style: colors.record)
@@ -112,7 +112,7 @@ fn score_line(app: App) {
 
 fn notice_line(app: App) {
   match app.notice {
-    none => ui.label("")
+    none | some(:wrong_year(_)) => ui.label("")
     some(:dated(index)) => {
       beam = app.game.puzzle.beams[index]
       reach = "The record now reaches {app.game.record().first_year()}."
@@ -155,15 +155,4 @@ fn draw_shed(edit frame: Frame, app: App) {
 
     frame.put(slot / shed_rows * shed_column_width, slot % shed_rows, line, style)
   }
-}
-
-fn key_line(keys: [(Str, Str)]) {
-  var runs = List<Run>()
-  for (key, action) in keys {
-    if not runs.is_empty() { runs.push(Run { text: "  " }) }
-    runs.push(Run { text: key, style: colors.heading })
-    runs.push(Run { text: " {action}", style: colors.faint })
-  }
-
-  ui.styled_text(runs)
 }

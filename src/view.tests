@@ -118,3 +118,38 @@ test "the lens stops where a ring could still be missing" {
   expect screen_after(mill_zoomed + ".".repeat(30)).contains("▲ 1999")
   expect screen_after(mill_zoomed + ",".repeat(60)).contains("▲ 1941")
 }
+
+// After the mill's beam, the barn's starts at 1959, six years short.
+const both_dated = mill_zoomed + "m" + enter + right.repeat(6) + enter
+
+test "once the shed is empty, she's shown the chain and asked for the year" {
+  screen = screen_after(both_dated)
+  expect screen.contains("Living tree         1970–2026")
+  expect screen.contains("Holt Barn tie beam  1915–1965")
+  expect screen.contains("In what year was the oldest barn built?  ____")
+}
+
+test "the year can't be named before then" {
+  expect not screen_after("1965" + enter).contains("was built")
+  expect screen_after("1965" + both_dated).contains("built?  ____")
+}
+
+test "a year has four digits, which can be erased, and part of one isn't an answer" {
+  expect screen_after(both_dated + "\x7f19x657\x7f").contains("built?  196_")
+  expect screen_after(both_dated + each("", "196") + enter).contains("0 mistakes")
+}
+
+test "a wrong year is a mistake, and the right one wins" {
+  var player = Player.new()
+  wrong = player.press(both_dated + "1915" + enter)
+  expect wrong.contains("✗ Not 1915") and wrong.contains("1 mistake ")
+  expect player.press("1965" + enter).contains("The oldest barn was built in 1965.")
+  expect player.app.game.is_won
+}
+
+test "n starts a new valley, but only after a win" {
+  run_as_written()
+  expect screen_after(both_dated + "n").contains("record 1915–2026")
+  screen = screen_after(both_dated + "1915" + enter + "1965" + enter + "n")
+  expect screen.contains("record 1937–2026") and screen.contains("0 mistakes")
+}
