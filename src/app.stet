@@ -27,6 +27,8 @@ pub type App {
   pub readonly lens: Size? = none,
   pub readonly typed_year: Text = "",
   pub readonly notice: Notice? = none,
+  pub is_reading_help: Bool = false,
+  pub is_confirming_quit: Bool = false,
 }
 
 pub fn App.new(valley_number: Int, take puzzle: Puzzle) -> App {
@@ -36,6 +38,9 @@ pub fn App.new(valley_number: Int, take puzzle: Puzzle) -> App {
 }
 
 pub fn App.in_valley(number: Int) -> App { App.new(number, valley.puzzle_for(number)) }
+
+// Nothing is saved, so quitting would lose this.
+pub fn App.has_work_to_lose(self) -> Bool { @game.dated > 0 and not @game.is_won }
 
 pub fn App.beam(self) -> read Beam { @game.puzzle.beams[@held] }
 

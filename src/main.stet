@@ -38,6 +38,7 @@ fn run_on_screen(edit app: App) -> ui.Ending {
 fn main() -> u8 {
   options = cli.read<Options>("timbers") catch e { return cli.report(e) }
   var app = App.in_valley(options.valley else valley.random_number())
+  app.is_reading_help = true
   ending = run_on_screen(edit app) catch e {
     return io.report(1, "timbers: can't use the terminal: {e}")
   }

@@ -5,6 +5,7 @@ import ./app { App }
 import ./chart { Scene }
 import ./colors
 import ./ending
+import ./help
 import ./keys
 import ./puzzle { Beam }
 import ./record { Verdict, min_overlap }
@@ -21,6 +22,7 @@ const wide_keys: List<(Str, Str)> = [
   ("↑↓", "beam"),
   ("z", "zoom"),
   ("Enter", "date"),
+  ("?", "help"),
   ("q", "quit"),
 ]
 
@@ -30,6 +32,7 @@ const close_keys: List<(Str, Str)> = [
   ("m", "missing ring"),
   ("z", "zoom out"),
   ("Enter", "date"),
+  ("?", "help"),
   ("q", "quit"),
 ]
 
@@ -40,11 +43,37 @@ pub fn show(edit app: App) {
       ui.text("Make the terminal at least {min_columns} by {min_rows}, or press q to quit.")
     } else {
       title(app)
-      if app.game.is_shed_empty() { ending.show(edit app) } else { workbench(edit app) }
+      page(edit app)
     }
   })
 
-  if ui.is_pressed(:char('q')) { ui.quit() }
+  if ui.is_pressed(:char('q')) {
+    if app.has_work_to_lose() { app.is_confirming_quit = true } else { ui.quit() }
+  }
+
+  if app.is_confirming_quit { quit_dialog(edit app) }
+}
+
+fn page(edit app: App) {
+  if app.is_reading_help {
+    help.show()
+    if ui.is_pressed(:enter) or ui.is_pressed(:escape) or ui.is_pressed(:char('?')) {
+      app.is_reading_help = false
+    }
+  } else if app.game.is_shed_empty() {
+    ending.show(edit app)
+  } else {
+    workbench(edit app)
+  }
+}
+
+fn quit_dialog(edit app: App) {
+  ui.dialog("quit", "Leave the valley?", () => {
+    ui.text("The beams that you've dated won't be saved.")
+    keys.line([("y", "quit"), ("n", "keep playing")])
+    if ui.is_pressed(:char('y')) { ui.quit() }
+    if ui.is_pressed(:char('n')) or ui.is_pressed(:escape) { app.is_confirming_quit = false }
+  })
 }
 
 fn workbench(edit app: App) {
@@ -71,6 +100,7 @@ fn workbench(edit app: App) {
   if ui.is_pressed(:char('.')) { app.move_lens(1) }
   if ui.is_pressed(:char('m')) { app.toggle_mark() }
   if ui.is_pressed(:enter) { app.date() }
+  if ui.is_pressed(:char('?')) { app.is_reading_help = true }
 }
 
 fn scene(app: App) -> Scene {

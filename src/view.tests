@@ -153,3 +153,25 @@ test "n starts a new valley, but only after a win" {
   screen = screen_after(both_dated + "1915" + enter + "1965" + enter + "n")
   expect screen.contains("record 1937–2026") and screen.contains("0 mistakes")
 }
+
+test "the help fits the screen, and closing it dates nothing" {
+  var player = Player.new()
+  page = player.press("?")
+  expect page.contains("further into the past.") and not page.contains("…")
+  screen = player.press(each(enter, "?", "\x1b"))
+  expect screen.contains("bark 1989") and screen.contains("0 mistakes")
+}
+
+test "q asks first once a beam is dated" {
+  var player = Player.new()
+  expect player.press(mill_zoomed + "m" + enter + "q").contains("won't be saved")
+  expect player.press(right + "n").contains("bark 1959") and not player.session.has_quit()
+  _ = player.press("qy")
+  expect player.session.has_quit()
+}
+
+test "q doesn't ask after a win" {
+  var player = Player.new()
+  _ = player.press(both_dated + "1965" + enter + "q")
+  expect player.session.has_quit()
+}

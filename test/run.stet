@@ -28,6 +28,8 @@ fn main() {
   :started(child) = exec.start("{program} 1", options) else panic("it didn't start")
   terminal = Exec.stream(child, :input) else panic("it has no terminal")
   var screen = tui.Pane.new(80, 24, 0)
+  wait_for(terminal, edit screen, "to the shed")
+  terminal.add("\r".bytes)
   wait_for(terminal, edit screen, "bark 1956")
   terminal.add("\x1b[C".bytes)
   wait_for(terminal, edit screen, "bark 1957")
