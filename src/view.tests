@@ -175,3 +175,53 @@ test "q doesn't ask after a win" {
   _ = player.press(both_dated + "1965" + enter + "q")
   expect player.session.has_quit()
 }
+
+// Lays the beam that's next in the chain at its true position, using only the keys.
+fn Player.lay_next_beam(edit self) -> Text {
+  next = @app.game.dated
+  truth = @app.game.puzzle.beams[next].truth
+  while @app.held != next { _ = @press(down) }
+  _ = @press(right.repeat(truth.bark_year - @app.position().bark_year) + "z")
+  if truth.gap is some(gap) { _ = @press(".".repeat(60) + ",".repeat(gap - 1) + "m") }
+  @press("z")
+}
+
+test "an invented valley can be won from the keyboard" {
+  var player = Player.new()
+  player.app = App.in_valley(each(2, 3))
+  while not player.app.game.is_shed_empty() {
+    screen = player.lay_next_beam()
+    expect screen.contains("a strong match") and screen.contains("bark ")
+    expect not player.press(enter).contains("✗")
+  }
+
+  screen = player.press("{player.app.game.puzzle.barn_year()}{enter}")
+  expect screen.contains("didn't make one mistake") and not screen.contains("…")
+}
+
+type Move = listened_for(u8) | resize(u8, u8) | submit
+
+test "whatever she presses, the beam stays on the record and the record stays true" (
+  moves: List<Move>,
+) {
+  run_as_written()
+  var player = Player.new()
+  _ = player.press(each("", mill_zoomed, mill_zoomed + "m" + enter, both_dated))
+  for move in moves.first_items(40) {
+    match move {
+      :listened_for(choice) => {
+        events = player.session.active_events()
+        player.session.send_event(events[choice % events.size])
+      }
+      :resize(columns, rows) => player.session.resize((70 + columns % 100, 20 + rows % 40))
+      :submit => player.session.send_keys(enter)
+    }
+
+    _ = player.press("")
+    app = player.app
+    if player.session.has_quit() or app.valley_number != 1 { return }
+    record = app.game.record()
+    expect record.widths == samples.widths(2026, record.first_year())
+    expect record.allows(app.beam().rings, app.position())
+  }
+}
