@@ -9,6 +9,12 @@ import ./valley { max_years }
 const gutter = 7
 const close_columns_per_year = 3
 const max_bar_rows = 8
+
+// The rows that each chart needs besides its bars.
+const wide_text_rows = 3
+const close_text_rows = 5
+pub const max_rows = 2 * max_bar_rows + close_text_rows
+
 const eighths = [" ", "▁", "▂", "▃", "▄", "▅", "▆", "▇", "█"]
 
 pub data Scene { record: read Record, beam: [Width], position: Position }
@@ -23,7 +29,7 @@ data Band { top: Int, rows: Int }
 fn Band.end(self) -> Int { @top + @rows }
 
 pub fn draw_wide(edit frame: Frame, scene: Scene, middle_year: Int) {
-  rows = min((frame.rows - 3) / 2, max_bar_rows)
+  rows = min((frame.rows - wide_text_rows) / 2, max_bar_rows)
   upper = Band { top: 1, rows }
   lower = Band { top: upper.end() + 1, rows }
   draw_labels(edit frame, upper, lower)
@@ -72,7 +78,7 @@ table fit_mark(fit: Fit) -> (Str, Style) {
 
 // Draws the years around the lens, with each ring's width and whether it agrees with the record.
 pub fn draw_close(edit frame: Frame, scene: Scene, lens_year: Int) {
-  rows = min((frame.rows - 5) / 2, max_bar_rows)
+  rows = min((frame.rows - close_text_rows) / 2, max_bar_rows)
   upper = Band { top: 1, rows }
   seam = upper.end() + 1
   lower = Band { top: seam + 2, rows }

@@ -116,7 +116,7 @@ fn barn_picture(year: Int) -> List<Text> {
   [
     `        _.-^-._`,
     `     .-'       '-.`,
-    `   .'    ` + "{year}." + `    '.`,
+    `   .'    ` + "{year} " + `    '.`,
     `  /_________________\`,
     `   |    _______    |`,
     `   | []|\  |  /|[] |`,

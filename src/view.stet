@@ -78,7 +78,7 @@ fn quit_dialog(edit app: App) {
 
 fn workbench(edit app: App) {
   ui.canvas(height: :fixed(1), (edit frame) => chart.draw_overview(edit frame, scene(app)))
-  ui.canvas((edit frame) => match app.lens {
+  ui.canvas(height: :at_most(chart.max_rows), (edit frame) => match app.lens {
     none => chart.draw_wide(edit frame, scene(app), app.middle_year)
     some(lens) => chart.draw_close(edit frame, scene(app), app.position().bark_year - lens)
   })
@@ -87,6 +87,7 @@ fn workbench(edit app: App) {
   notice_line(app)
   ui.separator()
   ui.canvas(height: :fixed(shed_rows), (edit frame) => draw_shed(edit frame, app))
+  ui.spacer()
   keys.line(if app.lens is none { wide_keys } else { close_keys })
 
   if ui.is_pressed(:left) { app.slide(-1) }

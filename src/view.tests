@@ -225,3 +225,14 @@ test "whatever she presses, the beam stays on the record and the record stays tr
     expect record.allows(app.beam().rings, app.position())
   }
 }
+
+test "the score stays just under the chart, however tall the terminal is" {
+  // Both sets of bars are the same height, so 24 rows leave one over.
+  (size, spare_rows) = each(((80, 24), 1), ((80, 25), 0), ((130, 60), 0))
+  var player = Player.new(size)
+  screen = player.press("z")
+  lines = screen.lines()
+  lens_row = lines.find_where(line => line.contains("▲")) else panic("there's no lens")
+  expect lines[lens_row + spare_rows + 1].contains("score")
+  expect screen.contains("Mill lintel") and screen.contains("q quit") and not screen.contains("…")
+}
