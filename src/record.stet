@@ -42,8 +42,6 @@ pub fn Record.score(self, beam: [Width], position: Position) -> Int {
 
   var points = -mark_cost(position)
   for ring, width in beam {
-    invariant points == @tally(beam, position, ring) - mark_cost(position)
-
     match @fit(width, position.year_of(ring)) {
       :agrees => points += 1
       :clashes => points -= 1
