@@ -17,3 +17,20 @@
 5. A wrong date never gets into my record, and a right one with enough overlap is never refused.
 6. Each beam that I date lengthens the record, and changes no year that I already had.
 7. I win only by naming the year that the oldest barn was built.
+
+## Other rules
+- The present is 2026, and the living tree has 90 rings.
+- Three beams lack one ring each, and the first to be dated never does. The missing year is always
+  a dry one that's already on the record, with at least ten shared rings on each side.
+- A beam can have one mark at most. Marking another year moves it.
+- A beam's bark ring can't be slid off either end of the record.
+- Where a beam overlaps the record, the record keeps its own widths. They aren't averaged.
+- A score of 15 is "a strong match", and one of 2 is "part of it matches". Every true match is
+  strong. A beam that lacks a ring isn't strong at or just before its true year until it's marked,
+  and partly matches at one of the two.
+- Beams felled from 1900 are mill-sawn, those from 1810 pit-sawn, and older ones axe-hewn.
+- A wrong date or a wrong year counts as a mistake, and there's no limit on them. Trying a date with
+  too little overlap doesn't count.
+- Dating a beam moves the others to the record's new old end, and clears their marks.
+- Nothing is saved, so q asks first if a beam is dated and the game isn't won. After a win, n starts
+  a random valley.
