@@ -13,7 +13,12 @@ pub type Game {
   claim @dated <= @puzzle.beams.size
   claim if @is_won { @dated == @puzzle.beams.size }
 
-pub fn Game.new(take puzzle: Puzzle) -> Game { Game { puzzle } }
+pub fn Game.new(take puzzle: Puzzle) -> Game {
+  claim result.puzzle == old puzzle
+  claim result.dated == 0 and result.mistakes == 0 and not result.is_won
+
+  Game { puzzle }
+}
 
 pub fn Game.record(self) -> read Record { @puzzle.records[@dated] }
 
@@ -43,6 +48,12 @@ pub fn Game.date(edit self, beam: Size, position: Position) -> Bool {
       and @record().adds_to((old self).record(), @puzzle.beams[beam].rings, position)
   }
 
+  // A wrong date is one mistake if it overlaps enough, and nothing else is.
+  claim @mistakes == old @mistakes + if (old self).is_mistake(beam, position) { 1 } else { 0 }
+
+  // She's never blamed for a true date, even one that she tries too early.
+  claim if position == @puzzle.beams[beam].truth { @mistakes == old @mistakes }
+
   claim if not result { @dated == old @dated }
   claim @puzzle == old @puzzle and @is_won == old @is_won
 
@@ -56,6 +67,12 @@ pub fn Game.date(edit self, beam: Size, position: Position) -> Bool {
   true
 }
 
+pub spec fn Game.is_mistake(self, beam: Size, position: Position) -> Bool {
+  beam < @puzzle.beams.size
+    and position != @puzzle.beams[beam].truth
+    and @record().overlaps_enough(position)
+}
+
 // Returns whether that's when the oldest barn was built. Nobody can know until the shed is empty.
 pub fn Game.name_year(edit self, year: Int) -> Bool {
   require @is_shed_empty() and not @is_won
@@ -63,6 +80,7 @@ pub fn Game.name_year(edit self, year: Int) -> Bool {
   claim @is_won
     == (@puzzle.beams.any(beam => beam.source.is_barn and beam.truth.bark_year == year)
       and @puzzle.beams.all(beam => not beam.source.is_barn or beam.truth.bark_year >= year))
+  claim @mistakes == old @mistakes + if @is_won { 0 } else { 1 }
   claim @puzzle == old @puzzle and @dated == old @dated
 
   if year == @puzzle.barn_year() { @is_won = true } else { @mistakes += 1 }

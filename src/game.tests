@@ -33,6 +33,13 @@ test "the barn's first ring, or another beam's year, doesn't win" {
   expect not game.is_won and game.mistakes == 1
 }
 
+test "mistakes add up without a limit, and outlast a right answer" {
+  var game = Game.new(small_puzzle())
+  for _ in 0..300 { expect not game.date(1, Position { bark_year: 1989 }) }
+  expect game.date(0, mill().truth) and game.date(1, barn().truth) and game.mistakes == 300
+  expect not game.name_year(1915) and game.name_year(1965) and game.mistakes == 301
+}
+
 test "an invented puzzle can be played to the end" {
   var game = Game.new(valley.puzzle_for(each(0..4)))
   for n, beam in copy game.puzzle.beams { expect game.date(n, beam.truth) }

@@ -86,6 +86,9 @@ pub fn Record.allows(self, beam: [Width], position: Position) -> Bool {
 
 // Whether the record goes far enough back from the bark ring to date a beam by.
 pub fn Record.overlaps_enough(self, position: Position) -> Bool {
+  // The record has the bark ring's year, and the nineteen before it.
+  claim result == (present - position.bark_year + 20 <= @widths.size)
+
   position.bark_year - @first_year() + 1 >= min_overlap
 }
 

@@ -147,6 +147,11 @@ test "a wrong year is a mistake, and the right one wins" {
   expect player.app.game.is_won
 }
 
+test "the praise for a win depends on the mistakes" {
+  (mistakes, words) = each((0, "one mistake"), (1, "a plaque"), (3, "a plaque"), (4, "some tries"))
+  expect screen_after(enter.repeat(mistakes) + both_dated + "1965" + enter).contains(words)
+}
+
 test "n starts a new valley, but only after a win" {
   run_as_written()
   expect screen_after(both_dated + "n").contains("record 1915–2026")
