@@ -18,6 +18,18 @@ test "q quits, and the terminal is put back" {
   expect Stdout.out.contains("Dating Old Timbers")
 }
 
+test "a number chooses the valley" {
+  run_as_written()
+  Env.arguments = ["12"]
+  Stdin.after(1s, "q")
+  expect main() == 0 and Stdout.out.contains("valley 12")
+}
+
+test "a valley has to be a number" {
+  Env.arguments = ["oak"]
+  expect main() == 2 and Stdout.out.is_empty()
+}
+
 test "Ctrl-C isn't a success" {
   run_as_written()
   Stdin.after(1s, "\x03")

@@ -3,6 +3,16 @@ test "the same number gives the same puzzle, and another gives another" {
   expect puzzle_for(7).beams != puzzle_for(8).beams
 }
 
+// Players pass these numbers on, so a change to what the generator draws has to be deliberate.
+test "a numbered valley is what it has always been" {
+  (number, barn_year, years, total_width) =
+    each((1, 1735, 345, 5658), (2, 1751, 354, 5526), (3, 1768, 341, 5633), (4, 1749, 346, 5618))
+  puzzle = puzzle_for(number)
+  widths = puzzle.records[8].widths
+  expect puzzle.barn_year() == barn_year and widths.size == years
+  expect widths.sum(width => Int(width)) == total_width
+}
+
 test "every tree is narrow in just the dry years, and only a dry year loses its ring" {
   (valley, puzzle) = invent(each(0..12))
   for age, width in puzzle.records[0].widths {
