@@ -16,6 +16,21 @@ pub table Source | title: Str           | is_barn: Bool {
 
 pub data Beam { source: Source, rings: List<Width>, truth: Position }
 
+// How a beam was cut, which hints at its age. The oldest way comes first.
+pub table ToolMarks | title: Str {
+  axe_hewn          | "axe-hewn"
+  pit_sawn          | "pit-sawn"
+  mill_sawn         | "mill-sawn"
+}
+
+pub fn Beam.tool_marks(self) -> ToolMarks {
+  claim (result is :mill_sawn) == (@truth.bark_year >= 1900)
+  claim (result is :axe_hewn) == (@truth.bark_year < 1810)
+
+  year = @truth.bark_year
+  if year >= 1900 { :mill_sawn } else if year >= 1810 { :pit_sawn } else { :axe_hewn }
+}
+
 // The beams are in the order that they can be dated, and `records[n]` is the record once the first
 // n have been.
 pub type Puzzle { pub readonly beams: List<Beam>, pub readonly records: List<Record> }
@@ -73,3 +88,10 @@ pub fn Puzzle.oldest_barn(self) -> read Beam { @beams[@beams.size - 1] }
 
 // A barn went up in the year that its timber was felled.
 pub fn Puzzle.barn_year(self) -> Year { @oldest_barn().truth.bark_year }
+
+// The marks never point away from the beam to try next: none that comes after it looks newer.
+pub proof fn the_next_beam_has_the_newest_marks(puzzle: Puzzle, next: Size, later: Size) {
+  require next < later < puzzle.beams.size
+
+  claim Int(puzzle.beams[later].tool_marks()) <= Int(puzzle.beams[next].tool_marks())
+}

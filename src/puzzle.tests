@@ -36,3 +36,8 @@ test "a missing ring that's put in the wrong place isn't offered" {
   misplaced = Beam { ..mill(), truth: Position { bark_year: 2000, gap: each(none, 14, 16) } }
   expect not is_offered([misplaced, barn()])
 }
+
+test "the tool marks change in 1810 and 1900" {
+  marks = [1809, 1810, 1899, 1900].map(year => beam(:inn, year, 1780).tool_marks())
+  expect marks == [:axe_hewn, :pit_sawn, :pit_sawn, :mill_sawn]
+}

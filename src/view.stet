@@ -166,12 +166,6 @@ fn refusal(verdict: Verdict) -> Text {
   }
 }
 
-// The marks on a beam show how it was cut, which hints at its age.
-fn tool_marks(beam: Beam) -> Str {
-  year = beam.truth.bark_year
-  if year >= 1900 { "mill-sawn" } else if year >= 1810 { "pit-sawn" } else { "axe-hewn" }
-}
-
 fn draw_shed(edit frame: Frame, app: App) {
   for slot, index in app.shed() {
     beam = app.game.puzzle.beams[index]
@@ -179,9 +173,9 @@ fn draw_shed(edit frame: Frame, app: App) {
     (line, style) = if app.game.is_dated(index) {
       ("✓ {name}{span(beam, beam.truth)}", colors.record)
     } else if index == app.held {
-      ("▸ {name}{tool_marks(beam)}", Style { ..colors.beam, bold: true })
+      ("▸ {name}{beam.tool_marks().title}", Style { ..colors.beam, bold: true })
     } else {
-      ("  {name}{tool_marks(beam)}", colors.plain)
+      ("  {name}{beam.tool_marks().title}", colors.plain)
     }
 
     frame.put(slot / shed_rows * shed_column_width, slot % shed_rows, line, style)

@@ -36,6 +36,21 @@ test "the screen shows the record, the beam in hand and the shed" {
   expect screen.contains("▸ Holt Barn tie beam") and screen.contains("  Mill lintel")
 }
 
+test "the shed lists each beam by name, with its tool marks" {
+  var player = Player.new()
+  player.app = App.in_valley(1)
+  lines = player.press("").lines().map(line => "{line.trim_end()}")
+  top = lines.find_where(line => line.starts_with("▸")) else panic("no beam is in hand")
+
+  // They were felled in 1771, 1821, 1782 and 1880, and on the right in 1986, 1927, 1902 and 1735.
+  expect lines[top..top + 4] == [
+    "▸ Bridge pile         axe-hewn            Holt Barn tie beam  mill-sawn",
+    "  Chapel rafter       pit-sawn            Inn mantel          mill-sawn",
+    "  Crag Barn cruck     axe-hewn            Mill lintel         mill-sawn",
+    "  Granary post        pit-sawn            Tithe Barn purlin   axe-hewn",
+  ]
+}
+
 test "the beam slides by one year or ten" {
   expect screen_after(right + right + left).contains("bark 1990┘")
   expect screen_after(page_down + page_down + page_up).contains("bark 1999┘")
