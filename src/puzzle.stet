@@ -40,6 +40,9 @@ pub type Puzzle { pub readonly beams: List<Beam>, pub readonly records: List<Rec
   // positions.
   claim every n in 0..@beams.size { is_link(@records[n], @beams[n], @records[n + 1]) }
 
+  // The words beside the score lead to each of those matches.
+  claim every n in 0..@beams.size { words_lead_to(@beams[n], @records[n]) }
+
   // No beam overlaps enough before its turn, so those are the only records that it's dated on.
   claim every n in 0..@beams.size {
     every earlier in 0..n { not @records[earlier].overlaps_enough(@beams[n].truth) }
@@ -59,6 +62,20 @@ pub spec fn is_link(before: Record, beam: Beam, after: Record) -> Bool {
     and after.adds_to(before, beam.rings, beam.truth)
 }
 
+// The true match is strong. A beam that lacks a ring isn't strong at or just before its true year
+// until it's marked, and partly matches at one of the two.
+pub spec fn words_lead_to(beam: Beam, record: Record) -> Bool {
+  bark_year = beam.truth.bark_year
+  if record.defined_verdict(beam.rings, beam.truth) != :strong { return false }
+  if beam.truth.gap is none { return true }
+  if bark_year == 0 { return false }
+  newer_part = record.defined_verdict(beam.rings, Position { bark_year })
+  older_part = record.defined_verdict(beam.rings, Position { bark_year: bark_year - 1 })
+  newer_part != :strong
+    and older_part != :strong
+    and (newer_part == :promising or older_part == :promising)
+}
+
 pub fn Puzzle.of(living_tree: Record, beams: [Beam]) -> Puzzle? {
   barn = try beams.last()
   if not barn.source.is_barn { return none }
@@ -75,13 +92,28 @@ pub fn Puzzle.of(living_tree: Record, beams: [Beam]) -> Puzzle? {
 
 // Returns the record once the beam is dated, if it's a fair next link.
 fn link(before: Record, beam: Beam) -> Record? {
-  claim if result is some(after) { is_link(before, beam, after) }
+  claim if result is some(after) { is_link(before, beam, after) and words_lead_to(beam, before) }
 
   if not before.allows(beam.rings, beam.truth) { return none }
   if not before.overlaps_enough(beam.truth) { return none }
+  if not beam.is_findable(before) { return none }
   if not before.is_best_match(beam.rings, beam.truth) { return none }
   after = before.extended(beam.rings, beam.truth)
   if after.widths.size > before.widths.size { after } else { none }
+}
+
+// Whether the verdicts lead to the true match. It has to look strong. Until a missing ring is
+// marked, the rings on one side of it have to look promising, and the whole mustn't look strong.
+pub fn Beam.is_findable(self, record: Record) -> Bool {
+  claim result == words_lead_to(self, record)
+
+  if record.verdict(@rings, @truth) != :strong { return false }
+  if @truth.gap is none { return true }
+  verdicts = [0, 1].map(slip => {
+    record.verdict(@rings, Position { bark_year: @truth.bark_year - slip })
+  })
+
+  verdicts.has(:promising) and not verdicts.has(:strong)
 }
 
 pub fn Puzzle.oldest_barn(self) -> read Beam { @beams[@beams.size - 1] }

@@ -37,6 +37,41 @@ test "a missing ring that's put in the wrong place isn't offered" {
   expect not is_offered([misplaced, barn()])
 }
 
+// Returns the beam with these rings too narrow to agree with the record.
+fn spoiled(take timber: Beam, rings: [Size]) -> Beam {
+  for ring in rings { timber.rings[ring] = 1 }
+  timber
+}
+
+fn is_best_match(timber: Beam) -> Bool { living_tree().is_best_match(timber.rings, timber.truth) }
+
+test "a true match that isn't strong isn't offered" {
+  // It shares 21 years with the living tree, so three clashes leave it 15 points.
+  whole = beam(:holt_barn, 1990, 1940)
+  expect is_offered([spoiled(whole, [0, 1, 2])])
+
+  faint = spoiled(whole, [0, 1, 2, 3])
+  expect is_best_match(faint) and not is_offered([faint])
+}
+
+test "a beam that looks strong before its missing ring is marked isn't offered" {
+  // Nearly all of the shared rings are on one side of the missing year, or nearly all on the other.
+  missing = each(1975, 2015)
+  lopsided = Beam {
+    source: :holt_barn,
+    rings: widths(2020, missing + 1) + widths(missing - 1, 1940),
+    truth: Position { bark_year: 2020, gap: 2020 - missing },
+  }
+
+  expect is_best_match(lopsided) and not is_offered([lopsided])
+}
+
+test "a beam that shows no sign of a match before its missing ring is marked isn't offered" {
+  hidden = spoiled(mill(), [0, 1, 2, 3, 26, 27, 28])
+  expect living_tree().verdict(hidden.rings, hidden.truth) == :strong
+  expect is_best_match(hidden) and not is_offered([hidden, barn()])
+}
+
 test "the tool marks change in 1810 and 1900" {
   marks = [1809, 1810, 1899, 1900].map(year => beam(:inn, year, 1780).tool_marks())
   expect marks == [:axe_hewn, :pit_sawn, :pit_sawn, :mill_sawn]

@@ -70,7 +70,7 @@ spec fn Record.tally(self, beam: [Width], position: Position, count: Int) -> Int
     + if position.gap is some(gap) and gap <= ring { 1 } else { 0 }
   points = if age >= @widths.size {
     0
-  } else if -tolerance <= @widths[age] - beam[ring] <= tolerance {
+  } else if -3 <= @widths[age] - beam[ring] <= 3 {
     1
   } else {
     -1
@@ -93,6 +93,8 @@ pub fn Record.overlaps_enough(self, position: Position) -> Bool {
 }
 
 pub fn Record.verdict(self, beam: [Width], position: Position) -> Verdict {
+  claim result == @defined_verdict(beam, position)
+
   if not @overlaps_enough(position) { return :too_short }
   points = @score(beam, position)
   if points >= strong_score {
@@ -102,6 +104,13 @@ pub fn Record.verdict(self, beam: [Width], position: Position) -> Verdict {
   } else {
     :poor
   }
+}
+
+// The numbers are NOTES.md's, written out so that a slip in a constant can't change both sides.
+pub spec fn Record.defined_verdict(self, beam: [Width], position: Position) -> Verdict {
+  if not @overlaps_enough(position) { return :too_short }
+  points = @defined_score(beam, position)
+  if points < 2 { :poor } else if points < 15 { :promising } else { :strong }
 }
 
 pub spec fn Record.outscores_all(self, beam: [Width], position: Position) -> Bool {

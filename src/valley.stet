@@ -103,7 +103,8 @@ fn Valley.propose(self, edit rng: Rng) -> Puzzle? {
       truth: Position { bark_year, gap: missing.map(year => bark_year - year) },
     }
 
-    if not is_findable(record, beam) { return none }
+    // `Puzzle.of` would refuse it too, but there's no point in growing the rest.
+    if not beam.is_findable(record) { return none }
     record = record.extended(beam.rings, beam.truth)
     beams.push(beam)
 
@@ -128,16 +129,4 @@ fn chain_of_sources(edit rng: Rng) -> List<Source> {
 fn Valley.pick_dry_year(self, edit rng: Rng, first: Int, last: Int) -> Int? {
   years = List.filled_by(last - first + 1, n => first + n)
   rng.choice(years.filter(year => @weather_in(year) is :dry))
-}
-
-// Whether the verdicts lead to the true match. It has to look strong. Until a missing ring is
-// marked, the rings on one side of it have to look promising, and the whole mustn't look strong.
-fn is_findable(record: Record, beam: Beam) -> Bool {
-  if record.verdict(beam.rings, beam.truth) != :strong { return false }
-  if beam.truth.gap is none { return true }
-  verdicts = [0, 1].map(slip => {
-    record.verdict(beam.rings, Position { bark_year: beam.truth.bark_year - slip })
-  })
-
-  verdicts.has(:promising) and not verdicts.has(:strong)
 }
