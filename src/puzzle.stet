@@ -60,6 +60,7 @@ pub spec fn is_link(before: Record, beam: Beam, after: Record) -> Bool {
     and before.outscores_all(beam.rings, beam.truth)
     and after.widths.size > before.widths.size
     and after.adds_to(before, beam.rings, beam.truth)
+    and after.goes_back_with(beam.rings, beam.truth)
 }
 
 // The true match is strong. A beam that lacks a ring isn't strong at or just before its true year
@@ -77,6 +78,8 @@ pub spec fn words_lead_to(beam: Beam, record: Record) -> Bool {
 }
 
 pub fn Puzzle.of(living_tree: Record, beams: [Beam]) -> Puzzle? {
+  claim if result is some(puzzle) { puzzle.beams == beams and puzzle.records[0] == living_tree }
+
   barn = try beams.last()
   if not barn.source.is_barn { return none }
   if beams.any(beam => beam.truth.bark_year < barn.truth.bark_year) { return none }

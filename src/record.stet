@@ -152,6 +152,7 @@ pub fn Record.is_best_match(self, beam: [Width], position: Position) -> Bool {
 // as the beam has a ring for every year.
 pub fn Record.extended(self, beam: [Width], position: Position) -> Record {
   claim result.adds_to(self, beam, position)
+  claim result.goes_back_with(beam, position)
 
   var widths = copy @widths
   while widths.size < present and position.ring_in(present - widths.size, beam.size) is some(ring) {
@@ -168,4 +169,9 @@ pub spec fn Record.adds_to(self, before: Record, beam: [Width], position: Positi
     and every age in before.widths.size..@widths.size {
       position.ring_in(present - age, beam.size) is some(ring) and @widths[age] == beam[ring]
     }
+}
+
+// It doesn't stop short: the beam has no ring for the year before it begins.
+pub spec fn Record.goes_back_with(self, beam: [Width], position: Position) -> Bool {
+  @widths.size == present or position.ring_in(present - @widths.size, beam.size) is none
 }

@@ -1,6 +1,6 @@
 // Invents a valley's weather, and grows its trees. It only proposes: `Puzzle.of` decides.
 import random { Rng }
-import ./puzzle { Beam, Puzzle, Source }
+import ./puzzle { Beam, Puzzle, Source, is_link }
 import ./record { Record, min_overlap }
 import ./rings { Position, Width, Year, is_narrow, max_narrow_width, max_width, present }
 
@@ -32,13 +32,70 @@ type Weather = dry | fair(UsualWidth)
 // The weather counts back from the present.
 type Valley { weather: List<Weather> }
 
+// A ring of this width could have grown in that year. It's narrow just if the year was dry, and is
+// otherwise close to the year's usual width.
+spec fn Valley.suits(self, year: Int, width: Width) -> Bool {
+  if not 0 <= present - year < @weather.size { return false }
+  match @weather[present - year] {
+    :dry => is_narrow(width)
+    :fair(usual) => not is_narrow(width) and usual - max_luck <= width <= usual + max_luck
+  }
+}
+
+spec fn Valley.was_dry(self, year: Int) -> Bool {
+  0 <= present - year < @weather.size and @weather[present - year] is :dry
+}
+
+// The beam's stored date is when it really grew, and only a dry year has no ring.
+spec fn Valley.grew(self, beam: Beam) -> Bool {
+  (every ring in 0..beam.rings.size { @suits(beam.truth.year_of(ring), beam.rings[ring]) })
+    and (if beam.truth.missing_year() is some(year) { @was_dry(year) } else { true })
+}
+
+spec fn Valley.is_told_by(self, record: Record) -> Bool {
+  every age in 0..record.widths.size { @suits(present - age, record.widths[age]) }
+}
+
+// Every beam, and the record at every stage, shows this valley's weather.
+spec fn Valley.grew_all(self, puzzle: Puzzle) -> Bool {
+  (every beam in puzzle.beams { @grew(beam) })
+    and every record in puzzle.records { @is_told_by(record) }
+}
+
+pub spec fn has_the_same_dry_years(beam: Beam, record: Record) -> Bool {
+  (every ring in 0..beam.rings.size {
+    if record.width_in(beam.truth.year_of(ring)) is some(known) {
+      is_narrow(known) == is_narrow(beam.rings[ring])
+    }
+  })
+    and (if beam.truth.missing_year() is some(year) and record.width_in(year) is some(known) {
+      is_narrow(known)
+    } else {
+      true
+    })
+}
+
 // It's short enough to pass on to a friend.
 pub fn random_number() -> Int { 1 + Random.below(99_999) }
 
 // The same number always gives the same puzzle.
-pub fn puzzle_for(number: Int) -> Puzzle { invent(number).1 }
+pub fn puzzle_for(number: Int) -> Puzzle {
+  claim any valley: Valley { valley.grew_all(result) }
+
+  // What she sees of that: a year that's narrow on the record, at any stage, is narrow or missing
+  // in every beam, and no other year is.
+  claim every record in result.records {
+    every beam in result.beams { has_the_same_dry_years(beam, record) }
+  }
+
+  (valley, puzzle) = invent(number)
+  prove valley.grew_all(puzzle)
+  puzzle
+}
 
 fn invent(number: Int) -> (Valley, Puzzle) {
+  claim result.0.grew_all(result.1)
+
   var rng = random.new(number)
   loop {
     valley = Valley.new(edit rng)
@@ -70,8 +127,19 @@ fn ring_width(weather: Weather, luck: Luck) -> Width {
 
 // Returns one tree's rings, from its bark inward.
 fn Valley.grow(self, edit rng: Rng, first_year: Int, bark_year: Int, missing: Int?) -> List<Width> {
+  require first_year <= bark_year
+  require if missing is some(year) { first_year < year < bark_year } else { true }
+  claim result.size == bark_year - first_year + if missing is none { 1 } else { 0 }
+  claim every ring in 0..result.size { @suits(grown_in(ring, bark_year, missing), result[ring]) }
+
   var widths = List<Width>()
   for year in reverse first_year..bark_year + 1 {
+    invariant widths.size
+      == bark_year + 1 - year - if missing is some(lost) and lost >= year { 1 } else { 0 }
+    invariant every ring in 0..widths.size {
+      @suits(grown_in(ring, bark_year, missing), widths[ring])
+    }
+
     if year != missing {
       widths.push(ring_width(@weather_in(year), rng.between(-max_luck, max_luck)))
     }
@@ -80,7 +148,28 @@ fn Valley.grow(self, edit rng: Rng, first_year: Int, bark_year: Int, missing: In
   widths
 }
 
+spec fn grown_in(ring: Int, bark_year: Int, missing: Int?) -> Int {
+  bark_year - ring - if missing is some(year) and year >= bark_year - ring { 1 } else { 0 }
+}
+
+// The record only ever takes rings from the beams, so it tells the weather if they do.
+proof fn the_record_tells_the_weather(valley: Valley, puzzle: Puzzle, dated: Size) {
+  require dated <= puzzle.beams.size and valley.is_told_by(puzzle.records[0])
+  require every beam in puzzle.beams { valley.grew(beam) }
+  claim every n in 0..dated + 1 { valley.is_told_by(puzzle.records[n]) }
+
+  if dated > 0 {
+    the_record_tells_the_weather(valley, puzzle, dated - 1)
+    prove is_link(puzzle.records[dated - 1], puzzle.beams[dated - 1], puzzle.records[dated])
+    prove valley.grew(puzzle.beams[dated - 1])
+    prove valley.is_told_by(puzzle.records[dated - 1])
+    prove valley.is_told_by(puzzle.records[dated])
+  }
+}
+
 fn Valley.propose(self, edit rng: Rng) -> Puzzle? {
+  claim if result is some(puzzle) { @grew_all(puzzle) }
+
   living_tree = Record.of_living_tree(@grow(edit rng, present - living_rings + 1, present, none))
 
   // The first beam is always whole, so that the player meets one difficulty at a time.
@@ -89,6 +178,8 @@ fn Valley.propose(self, edit rng: Rng) -> Puzzle? {
 
   var beams = List<Beam>(), record = living_tree, max_shared = most_shared
   for n, source in chain_of_sources(edit rng) {
+    invariant every beam in beams { @grew(beam) }
+
     added = rng.between(least_added, most_added)
     bark_year = record.first_year() + rng.between(least_shared, max_shared) - 1
     missing: Int? = if lacks_ring[n] {
@@ -103,6 +194,8 @@ fn Valley.propose(self, edit rng: Rng) -> Puzzle? {
       truth: Position { bark_year, gap: missing.map(year => bark_year - year) },
     }
 
+    prove @grew(beam)
+
     // `Puzzle.of` would refuse it too, but there's no point in growing the rest.
     if not beam.is_findable(record) { return none }
     record = record.extended(beam.rings, beam.truth)
@@ -112,7 +205,9 @@ fn Valley.propose(self, edit rng: Rng) -> Puzzle? {
     max_shared = min(most_shared, added + min_overlap - 1)
   }
 
-  Puzzle.of(living_tree, beams)
+  puzzle = try Puzzle.of(living_tree, beams)
+  proof the_record_tells_the_weather(self, puzzle, puzzle.beams.size)
+  puzzle
 }
 
 // Returns the sources in a random order that ends at a barn.
@@ -127,6 +222,8 @@ fn chain_of_sources(edit rng: Rng) -> List<Source> {
 }
 
 fn Valley.pick_dry_year(self, edit rng: Rng, first: Int, last: Int) -> Int? {
+  claim if result is some(year) { first <= year <= last and @was_dry(year) }
+
   years = List.filled_by(last - first + 1, n => first + n)
   rng.choice(years.filter(year => @weather_in(year) is :dry))
 }
