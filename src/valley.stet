@@ -1,4 +1,6 @@
 // Invents a valley's weather, and grows its trees. It only proposes: `Puzzle.of` decides.
+part proofs/valley
+
 import random { Rng }
 import ./puzzle { Beam, Puzzle, Source, is_link }
 import ./record { Record, min_overlap }
@@ -32,49 +34,6 @@ type Weather = dry | fair(UsualWidth)
 // The weather counts back from the present.
 type Valley { weather: List<Weather> }
 
-// A ring of this width could have grown in that year. It's narrow just if the year was dry, and is
-// otherwise close to the year's usual width.
-spec fn Valley.suits(self, year: Int, width: Width) -> Bool {
-  if not 0 <= present - year < @weather.size { return false }
-  match @weather[present - year] {
-    :dry => is_narrow(width)
-    :fair(usual) => not is_narrow(width) and usual - max_luck <= width <= usual + max_luck
-  }
-}
-
-spec fn Valley.was_dry(self, year: Int) -> Bool {
-  0 <= present - year < @weather.size and @weather[present - year] is :dry
-}
-
-// The beam's stored date is when it really grew, and only a dry year has no ring.
-spec fn Valley.grew(self, beam: Beam) -> Bool {
-  (every ring in 0..beam.rings.size { @suits(beam.truth.year_of(ring), beam.rings[ring]) })
-    and (if beam.truth.missing_year() is some(year) { @was_dry(year) } else { true })
-}
-
-spec fn Valley.is_told_by(self, record: Record) -> Bool {
-  every age in 0..record.widths.size { @suits(present - age, record.widths[age]) }
-}
-
-// Every beam, and the record at every stage, shows this valley's weather.
-spec fn Valley.grew_all(self, puzzle: Puzzle) -> Bool {
-  (every beam in puzzle.beams { @grew(beam) })
-    and every record in puzzle.records { @is_told_by(record) }
-}
-
-pub spec fn has_the_same_dry_years(beam: Beam, record: Record) -> Bool {
-  (every ring in 0..beam.rings.size {
-    if record.width_in(beam.truth.year_of(ring)) is some(known) {
-      is_narrow(known) == is_narrow(beam.rings[ring])
-    }
-  })
-    and (if beam.truth.missing_year() is some(year) and record.width_in(year) is some(known) {
-      is_narrow(known)
-    } else {
-      true
-    })
-}
-
 // It's short enough to pass on to a friend.
 pub fn random_number() -> Int { 1 + Random.below(99_999) }
 
@@ -88,13 +47,15 @@ pub fn puzzle_for(number: Int) -> Puzzle {
     every beam in result.beams { has_the_same_dry_years(beam, record) }
   }
 
+  claim is_well_cut(result)
+
   (valley, puzzle) = invent(number)
   prove valley.grew_all(puzzle)
   puzzle
 }
 
 fn invent(number: Int) -> (Valley, Puzzle) {
-  claim result.0.grew_all(result.1)
+  claim result.0.grew_all(result.1) and is_well_cut(result.1)
 
   var rng = random.new(number)
   loop {
@@ -148,27 +109,8 @@ fn Valley.grow(self, edit rng: Rng, first_year: Int, bark_year: Int, missing: In
   widths
 }
 
-spec fn grown_in(ring: Int, bark_year: Int, missing: Int?) -> Int {
-  bark_year - ring - if missing is some(year) and year >= bark_year - ring { 1 } else { 0 }
-}
-
-// The record only ever takes rings from the beams, so it tells the weather if they do.
-proof fn the_record_tells_the_weather(valley: Valley, puzzle: Puzzle, dated: Size) {
-  require dated <= puzzle.beams.size and valley.is_told_by(puzzle.records[0])
-  require every beam in puzzle.beams { valley.grew(beam) }
-  claim every n in 0..dated + 1 { valley.is_told_by(puzzle.records[n]) }
-
-  if dated > 0 {
-    the_record_tells_the_weather(valley, puzzle, dated - 1)
-    prove is_link(puzzle.records[dated - 1], puzzle.beams[dated - 1], puzzle.records[dated])
-    prove valley.grew(puzzle.beams[dated - 1])
-    prove valley.is_told_by(puzzle.records[dated - 1])
-    prove valley.is_told_by(puzzle.records[dated])
-  }
-}
-
 fn Valley.propose(self, edit rng: Rng) -> Puzzle? {
-  claim if result is some(puzzle) { @grew_all(puzzle) }
+  claim if result is some(puzzle) { @grew_all(puzzle) and is_well_cut(puzzle) }
 
   living_tree = Record.of_living_tree(@grow(edit rng, present - living_rings + 1, present, none))
 
@@ -179,6 +121,13 @@ fn Valley.propose(self, edit rng: Rng) -> Puzzle? {
   var beams = List<Beam>(), record = living_tree, max_shared = most_shared
   for n, source in chain_of_sources(edit rng) {
     invariant every beam in beams { @grew(beam) }
+    invariant record.first_year() == start_after(living_tree, beams, beams.size)
+    invariant every k in 0..beams.size {
+      has_room_around_gap(beams[k], start_after(living_tree, beams, k))
+        and first_year_of(beams[k]) > 0
+    }
+
+    invariant beams.size == n and record.widths.size <= living_rings + n * most_added
 
     added = rng.between(least_added, most_added)
     bark_year = record.first_year() + rng.between(least_shared, max_shared) - 1
@@ -198,7 +147,9 @@ fn Valley.propose(self, edit rng: Rng) -> Puzzle? {
 
     // `Puzzle.of` would refuse it too, but there's no point in growing the rest.
     if not beam.is_findable(record) { return none }
+    spec before = record
     record = record.extended(beam.rings, beam.truth)
+    proof reaches_first_ring(before, beam, record)
     beams.push(beam)
 
     // The next beam mustn't reach far enough past this one to be dated without it.
@@ -207,11 +158,14 @@ fn Valley.propose(self, edit rng: Rng) -> Puzzle? {
 
   puzzle = try Puzzle.of(living_tree, beams)
   proof the_record_tells_the_weather(self, puzzle, puzzle.beams.size)
+  proof the_record_begins_with_the_last_beam(puzzle, puzzle.beams.size)
   puzzle
 }
 
 // Returns the sources in a random order that ends at a barn.
 fn chain_of_sources(edit rng: Rng) -> List<Source> {
+  claim result.size == Source.all.size
+
   var sources = List.filled_by(Source.all.size, n => Source.all[n])
   loop {
     rng.shuffle(edit sources)
@@ -226,4 +180,75 @@ fn Valley.pick_dry_year(self, edit rng: Rng, first: Int, last: Int) -> Int? {
 
   years = List.filled_by(last - first + 1, n => first + n)
   rng.choice(years.filter(year => @weather_in(year) is :dry))
+}
+
+// The rest of this file says what the claims above mean.
+
+// The year of a tree's ring, if it grew none in `missing`.
+spec fn grown_in(ring: Int, bark_year: Int, missing: Int?) -> Int {
+  bark_year - ring - if missing is some(year) and year >= bark_year - ring { 1 } else { 0 }
+}
+
+// A ring of this width could have grown in that year. It's narrow just if the year was dry, and is
+// otherwise close to the year's usual width.
+spec fn Valley.suits(self, year: Int, width: Width) -> Bool {
+  if not 0 <= present - year < @weather.size { return false }
+  match @weather[present - year] {
+    :dry => is_narrow(width)
+    :fair(usual) => not is_narrow(width) and usual - max_luck <= width <= usual + max_luck
+  }
+}
+
+spec fn Valley.was_dry(self, year: Int) -> Bool {
+  0 <= present - year < @weather.size and @weather[present - year] is :dry
+}
+
+// The beam's stored date is when it really grew, and only a dry year has no ring.
+spec fn Valley.grew(self, beam: Beam) -> Bool {
+  (every ring in 0..beam.rings.size { @suits(beam.truth.year_of(ring), beam.rings[ring]) })
+    and (if beam.truth.missing_year() is some(year) { @was_dry(year) } else { true })
+}
+
+spec fn Valley.is_told_by(self, record: Record) -> Bool {
+  every age in 0..record.widths.size { @suits(present - age, record.widths[age]) }
+}
+
+// Every beam, and the record at every stage, shows this valley's weather.
+spec fn Valley.grew_all(self, puzzle: Puzzle) -> Bool {
+  (every beam in puzzle.beams { @grew(beam) })
+    and every record in puzzle.records { @is_told_by(record) }
+}
+
+pub spec fn has_the_same_dry_years(beam: Beam, record: Record) -> Bool {
+  (every ring in 0..beam.rings.size {
+    if record.width_in(beam.truth.year_of(ring)) is some(known) {
+      is_narrow(known) == is_narrow(beam.rings[ring])
+    }
+  })
+    and (if beam.truth.missing_year() is some(year) and record.width_in(year) is some(known) {
+      is_narrow(known)
+    } else {
+      true
+    })
+}
+
+// The year of the beam's innermost ring.
+spec fn first_year_of(beam: Beam) -> Int {
+  beam.truth.bark_year - beam.rings.size + if beam.truth.gap is none { 1 } else { 0 }
+}
+
+// A missing year has at least ten rings on each side that the beam shares with a record which
+// begins in `record_start`. The ten is NOTES.md's, and deliberately isn't `gap_margin`.
+spec fn has_room_around_gap(beam: Beam, record_start: Int) -> Bool {
+  year = beam.truth.missing_year() else return true
+  year + 10 <= beam.truth.bark_year and year - 10 >= max(record_start, first_year_of(beam))
+}
+
+// Each missing ring shows on the record that its beam is dated against, and each beam takes the
+// record all the way back to its first ring.
+pub spec fn is_well_cut(puzzle: Puzzle) -> Bool {
+  every n in 0..puzzle.beams.size {
+    has_room_around_gap(puzzle.beams[n], puzzle.records[n].first_year())
+      and puzzle.records[n + 1].first_year() == first_year_of(puzzle.beams[n])
+  }
 }

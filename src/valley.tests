@@ -36,6 +36,19 @@ test "a valley has eight beams, three lacking a ring, and centuries of record" {
   expect 280 <= puzzle.records[8].widths.size <= max_years
 }
 
+test "a missing year is narrow on the record, with ten shared rings on each side" {
+  puzzle = puzzle_for(each(1..4))
+  for n, beam in puzzle.beams {
+    missing = beam.truth.missing_year() else continue
+    record = puzzle.records[n]
+    years = List.filled_by(beam.rings.size, ring => beam.truth.year_of(ring))
+    shared_years = years.filter(year => record.width_in(year) is not none)
+    expect shared_years.count(year => year > missing) >= 10
+    expect shared_years.count(year => year < missing) >= 10
+    expect record.width_in(missing) is some(width) and is_narrow(width)
+  }
+}
+
 // The score by the README's words. A missing ring is a blank in the row of years.
 fn plain_score(record: [Width], row: [Width?], bark_age: Int) -> Int {
   var points = 0
