@@ -46,9 +46,41 @@ pub fn App.beam(self) -> read Beam { @game.puzzle.beams[@held] }
 
 pub fn App.position(self) -> Position { @positions[@held] }
 
+pub fn App.shed(self) -> List<Size> { in_order_of_name(@game.puzzle) }
+
 // Returns the beams' indexes in order of name, since the puzzle's own order is the answer.
-pub fn App.shed(self) -> List<Size> {
-  Source.all.filter_map(source => @game.puzzle.beams.find_where(beam => beam.source == source))
+fn in_order_of_name(puzzle: Puzzle) -> List<Size> {
+  // Every beam is there, and nothing else.
+  claim every beam in 0..puzzle.beams.size { result.has(beam) }
+  claim every beam in result { beam < puzzle.beams.size }
+
+  // The names strictly rise, so no beam is there twice.
+  claim every slot in 0..result.size {
+    every above in 0..slot {
+      Int(puzzle.beams[result[above]].source) < Int(puzzle.beams[result[slot]].source)
+    }
+  }
+
+  var shed = List<Size>()
+  for at, source in Source.all {
+    invariant every beam in 0..puzzle.beams.size {
+      if Int(puzzle.beams[beam].source) < at { shed.has(beam) }
+    }
+
+    invariant every beam in shed {
+      beam < puzzle.beams.size and Int(puzzle.beams[beam].source) < at
+    }
+
+    invariant every slot in 0..shed.size {
+      every above in 0..slot {
+        Int(puzzle.beams[shed[above]].source) < Int(puzzle.beams[shed[slot]].source)
+      }
+    }
+
+    if puzzle.beams.find_where(beam => beam.source == source) is some(beam) { shed.push(beam) }
+  }
+
+  shed
 }
 
 fn App.undated(self) -> List<Size> { @shed().filter(beam => not @game.is_dated(beam)) }

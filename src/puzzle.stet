@@ -48,6 +48,11 @@ pub type Puzzle { pub readonly beams: List<Beam>, pub readonly records: List<Rec
     every earlier in 0..n { not @records[earlier].overlaps_enough(@beams[n].truth) }
   }
 
+  // The player knows a beam by where it came from, so no two came from the same place.
+  claim every n in 0..@beams.size {
+    every earlier in 0..n { @beams[earlier].source != @beams[n].source }
+  }
+
   // The chain ends at a barn, and nothing in it is older.
   claim @beams[@beams.size - 1].source.is_barn
   claim every beam in @beams {
@@ -86,6 +91,7 @@ pub fn Puzzle.of(living_tree: Record, beams: [Beam]) -> Puzzle? {
 
   var records: List<Record> = [living_tree]
   for n, beam in beams {
+    if beams[..n].any(earlier => earlier.source == beam.source) { return none }
     if records[..n].any(earlier => earlier.overlaps_enough(beam.truth)) { return none }
     records.push(try link(records[n], beam))
   }

@@ -11,6 +11,14 @@ test "a fair chain is offered, with the record at each step" {
 
 test "a chain has to end at a barn" { expect not is_offered([]) and not is_offered([mill()]) }
 
+test "two beams from one place aren't offered, since the shed would show just one" {
+  expect not is_offered([Beam { ..mill(), source: barn().source }, barn()])
+}
+
+test "the sources are in order of name" {
+  expect Source.all.map(source => source.title).is_sorted()
+}
+
 test "a link needs twenty years of overlap" {
   expect is_offered([mill(), beam(:holt_barn, 1959, 1915)])
   expect not is_offered([mill(), beam(:holt_barn, 1958, 1915)])
