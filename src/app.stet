@@ -18,10 +18,10 @@ pub type App {
   pub readonly valley_number: Int,
   pub readonly game: Game,
   // The beam in hand, as an index into the puzzle's beams.
-  pub readonly held: Size = 0,
+  pub readonly held: Size,
   // Each beam stays where it was left, while the player tries another.
-  positions: List<Position> = [],
-  pub readonly middle_year: Int = present,
+  positions: List<Position>,
+  pub readonly middle_year: Int,
   // While she's zoomed in, this is how many years before the bark the lens is. It's always a year
   // that could be the missing one.
   pub readonly lens: Size? = none,
@@ -30,11 +30,21 @@ pub type App {
   pub is_reading_help: Bool = false,
   pub is_confirming_quit: Bool = false,
 }
+  claim @positions.size == @game.puzzle.beams.size and @held < @positions.size
+
+  // While any beam is undated, the one in hand is.
+  claim @game.is_shed_empty() or not @game.is_dated(@held)
+
+  // Every beam lies on the record, and a mark or the lens is always between two of its rings.
+  claim every n in 0..@positions.size {
+    @game.record().allows(@game.puzzle.beams[n].rings, @positions[n])
+  }
+  claim if @lens is some(lens) { 0 < lens < @game.puzzle.beams[@held].rings.size }
 
 pub fn App.new(valley_number: Int, take puzzle: Puzzle) -> App {
-  var app = App { valley_number, game: Game.new(puzzle) }
-  app.lay_out_beams()
-  app
+  claim result.game == Game.new(old puzzle) and result.is_laid_out()
+
+  App.laid_out(valley_number, Game.new(puzzle), none)
 }
 
 pub fn App.in_valley(number: Int) -> App { App.new(number, valley.puzzle_for(number)) }
@@ -83,22 +93,41 @@ fn in_order_of_name(puzzle: Puzzle) -> List<Size> {
   shed
 }
 
-fn App.undated(self) -> List<Size> { @shed().filter(beam => not @game.is_dated(beam)) }
+fn undated(game: Game) -> List<Size> {
+  claim every beam in game.dated..game.puzzle.beams.size { result.has(beam) }
+  claim every beam in result { game.dated <= beam < game.puzzle.beams.size }
+  claim every slot in 0..result.size {
+    every above in 0..slot { result[above] != result[slot] }
+  }
+
+  in_order_of_name(game.puzzle).filter(beam => not game.is_dated(beam))
+}
 
 // Lays every beam over the old end of the record, and picks up the first that's undated.
-fn App.lay_out_beams(edit self) {
-  start = Position { bark_year: @game.record().first_year() + min_overlap - 1 }
-  @positions = List.filled(@game.puzzle.beams.size, start)
-  @lens = none
-  @middle_year = start.bark_year + 3
-  if @undated().first() is some(first) { @held = first }
+fn App.laid_out(valley_number: Int, take game: Game, notice: Notice?) -> App {
+  claim result.game == old game and result.is_laid_out()
+
+  start = Position { bark_year: game.record().first_year() + min_overlap - 1 }
+  positions = List.filled(game.puzzle.beams.size, start)
+  held = undated(game).first() else 0
+  App { valley_number, game, held, positions, middle_year: start.bark_year + 3, notice }
+}
+
+// No beam is marked, and each shares just the twenty oldest years of the record.
+pub spec fn App.is_laid_out(self) -> Bool {
+  every position in @positions {
+    position.gap is none and position.bark_year == @game.record().first_year() + 19
+  }
 }
 
 // Picks up the undated beam that's `step` further down the shed, going around at the ends.
 pub fn App.pick(edit self, step: Int) {
-  undated = @undated()
-  at = undated.find(@held) else panic("the beam in hand is undated")
-  @held = undated[(at + step).floor_mod(undated.size)]
+  require not @game.is_shed_empty()
+  claim @game == old @game and @positions == old @positions
+
+  choices = undated(@game)
+  at = choices.find(@held) else panic("the beam in hand is undated")
+  @held = choices[(at + step).floor_mod(choices.size)]
   @lens = none
   @notice = none
   @follow_beam()
@@ -106,6 +135,8 @@ pub fn App.pick(edit self, step: Int) {
 
 // The beam stops when its bark ring reaches either end of the record.
 pub fn App.slide(edit self, years: Int) {
+  claim @moved_only_the_beam_in_hand(old self) and @position().gap == (old self).position().gap
+
   first_year = @game.record().first_year()
   edit position = @positions[@held]
   position.bark_year = (position.bark_year + years).clamp(first_year, present)
@@ -113,8 +144,16 @@ pub fn App.slide(edit self, years: Int) {
   @follow_beam()
 }
 
+pub spec fn App.moved_only_the_beam_in_hand(self, before: App) -> Bool {
+  @game == before.game
+    and @held == before.held
+    and every n in 0..@positions.size { n == @held or @positions[n] == before.positions[n] }
+}
+
 // The lens starts on the mark if there is one, and otherwise in the middle of the overlap.
 pub fn App.toggle_zoom(edit self) {
+  claim identical(self, App { ..old self, lens: @lens })
+
   if @lens is not none {
     @lens = none
     return
@@ -126,6 +165,8 @@ pub fn App.toggle_zoom(edit self) {
 }
 
 pub fn App.move_lens(edit self, years: Int) {
+  claim identical(self, App { ..old self, lens: @lens })
+
   if @lens is some(lens) { @put_lens(lens - years) }
 }
 
@@ -134,6 +175,9 @@ fn App.put_lens(edit self, lens: Int) { @lens = lens.clamp(1, @beam().rings.size
 
 // Marks the year under the lens as the one with no ring, or takes that mark away.
 pub fn App.toggle_mark(edit self) {
+  claim @moved_only_the_beam_in_hand(old self)
+    and @position().bark_year == (old self).position().bark_year
+
   lens = @lens else return
   edit position = @positions[@held]
   position.gap = if position.gap == lens { none } else { lens }
@@ -142,10 +186,21 @@ pub fn App.toggle_mark(edit self) {
 
 // Dates the beam in hand to where it lies.
 pub fn App.date(edit self) {
+  require not @game.is_shed_empty()
+
+  // It's the beam in hand that's judged, at the position on the screen.
+  spec was = old self
+  spec is_right =
+    was.position() == was.beam().truth and was.game.record().overlaps_enough(was.position())
+  claim @game.dated == was.game.dated + if is_right { 1 } else { 0 }
+  claim @game.mistakes
+    == was.game.mistakes + if was.game.is_mistake(was.held, was.position()) { 1 } else { 0 }
+  claim @game.puzzle == was.game.puzzle and not @game.is_won
+  claim if is_right { @is_laid_out() } else { @held == was.held and @positions == was.positions }
+
   position = @position()
   if @game.date(@held, position) {
-    @notice = :dated(@held)
-    @lay_out_beams()
+    self = App.laid_out(@valley_number, @game, :dated(@held))
   } else {
     @notice = :refused(@game.record().verdict(@beam().rings, position))
   }
@@ -158,14 +213,27 @@ fn App.follow_beam(edit self) {
 
 pub fn App.type_digit(edit self, digit: Char) {
   require digit.is_digit()
+  claim @game == old @game
 
   if @typed_year.size < year_digits { @typed_year.push_char(digit) }
 }
 
-pub fn App.erase_digit(edit self) { _ = @typed_year.pop() }
+pub fn App.erase_digit(edit self) {
+  claim @game == old @game
+
+  _ = @typed_year.pop()
+}
 
 // A year that's only partly typed isn't an answer yet.
 pub fn App.name_year(edit self) {
+  require @game.is_shed_empty() and not @game.is_won
+
+  spec typed = old @typed_year
+  claim @game.is_won == (typed.size >= 4 and typed.to_int() == @game.puzzle.barn_year())
+  claim @game.mistakes
+    == old @game.mistakes + if typed.size >= 4 and not @game.is_won { 1 } else { 0 }
+  claim @game.puzzle == old @game.puzzle
+
   if @typed_year.size < year_digits { return }
   year = @typed_year.to_int() else panic("only digits are typed")
   @typed_year.clear()
