@@ -1,8 +1,10 @@
 // The workbench: which beam the player holds, where she has laid it, and what she can do with it.
+part proofs/app
+
 import ./game { Game }
 import ./puzzle { Beam, Puzzle, Source }
 import ./record { Verdict, min_overlap }
-import ./rings { Position, present }
+import ./rings { Position, Year, present }
 import ./valley
 
 // How far the bark ring can get from the middle of the chart before the chart scrolls.
