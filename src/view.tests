@@ -1,28 +1,6 @@
-// A Session runs the view with no terminal.
+import ./player { Player, down, enter, left, page_down, page_up, right, up }
 import ./puzzle { Puzzle }
-import ./samples { barn, living_tree, small_puzzle }
-
-const enter = "\r"
-const up = "\x1b[A"
-const down = "\x1b[B"
-const right = "\x1b[C"
-const left = "\x1b[D"
-const page_up = "\x1b[5~"
-const page_down = "\x1b[6~"
-
-type Player { app: App, session: ui.Session }
-
-// In the small puzzle, she starts with the barn's beam in hand and its bark at 1989.
-fn Player.new(size: (Int, Int) = (80, 24)) -> Player {
-  Player { app: App.new(1, small_puzzle()), session: ui.Session.new(size) }
-}
-
-// Returns the text on the screen after these keys are typed.
-fn Player.press(edit self, keys: Str) -> Text {
-  @session.send_keys(keys)
-  frame = @session.render((edit provider) => with ui.View = edit provider { show(edit @app) })
-  frame.text()
-}
+import ./samples { barn, living_tree }
 
 fn screen_after(keys: Str) -> Text {
   var player = Player.new()

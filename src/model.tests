@@ -1,0 +1,257 @@
+// Plays invented valleys by random keys, and compares each screen with a plain model of the game.
+// The model follows README.md and NOTES.md, and takes nothing from the program but the rings and
+// their true dates.
+import ./app { App }
+import ./player { Player, down, enter, left, page_down, page_up, right, up }
+import ./puzzle { Beam, Puzzle }
+import ./valley
+
+table Key      | bytes: Str {
+  earlier      | left
+  later        | right
+  ten_earlier  | page_up
+  ten_later    | page_down
+  previous     | up
+  next         | down
+  zoom         | "z"
+  lens_earlier | ","
+  lens_later   | "."
+  mark         | "m"
+  date         | enter
+}
+
+// A beam, and where it lies. `blank` is how many rings lie outside its mark, or 0 if it has none.
+data Timber { beam: Beam, is_dated: Bool = false, bark_year: Int = 0, blank: Int = 0 }
+
+// Its rings from the bark inward, one slot for each year.
+fn Timber.row(self) -> List<Int?> {
+  var row: List<Int?> = @beam.rings.map(width => some(Int(width)))
+  if @blank > 0 { row.insert(@blank, none) }
+  row
+}
+
+fn Timber.span(self) -> Text { "{@bark_year - @row().size + 1}–{@bark_year}" }
+
+fn Timber.true_blank(self) -> Int { @beam.truth.gap else 0 }
+
+// The record maps years to widths, and the shed is in order of name.
+data Model {
+  record: Map<Int, Int>,
+  shed: List<Timber>,
+  held: Int = 0,
+  lens: Int? = none,
+  mistakes: Int = 0,
+}
+
+fn Model.new(puzzle: Puzzle) -> Model {
+  var model = Model {
+    record: Map(),
+    shed: puzzle.beams.sorted_by(beam => beam.source.title).map(beam => Timber { beam }),
+  }
+
+  for age, width in puzzle.records[0].widths { model.record[2026 - age] = width }
+  model.lay_out()
+  model
+}
+
+fn Model.first_year(self) -> Int { 2027 - @record.size }
+
+fn Model.is_finished(self) -> Bool { @shed.all(timber => timber.is_dated) }
+
+fn Model.shared_years(self) -> Int { @shed[@held].bark_year - @first_year() + 1 }
+
+fn Model.lay_out(edit self) {
+  start = @first_year() + 19
+  for edit timber in @shed {
+    if not timber.is_dated { (timber.bark_year, timber.blank) = (start, 0) }
+  }
+
+  @held = @shed.find_where(timber => not timber.is_dated) else 0
+  @lens = none
+}
+
+fn Model.press(edit self, key: Key) {
+  timber = copy @shed[@held]
+  match key {
+    :earlier => @slide(-1)
+    :later => @slide(1)
+    :ten_earlier => @slide(-10)
+    :ten_later => @slide(10)
+    :previous => @pick(-1)
+    :next => @pick(1)
+    :zoom => {
+      middle = max(min(@shared_years(), timber.beam.rings.size) / 2, 1)
+      @lens = if @lens is not none {
+        none
+      } else if timber.blank > 0 {
+        timber.blank
+      } else {
+        middle
+      }
+    }
+    :lens_earlier => @lens = @lens.map(lens => min(lens + 1, timber.beam.rings.size - 1))
+    :lens_later => @lens = @lens.map(lens => max(lens - 1, 1))
+    :mark => if @lens is some(lens) {
+      @shed[@held].blank = if timber.blank == lens { 0 } else { lens }
+    }
+    :date => @date(timber)
+  }
+}
+
+fn Model.slide(edit self, years: Int) {
+  year = (@shed[@held].bark_year + years).clamp(@first_year(), 2026)
+  @shed[@held].bark_year = year
+}
+
+fn Model.pick(edit self, step: Int) {
+  @lens = none
+  loop {
+    @held = (@held + step + @shed.size) % @shed.size
+    if not @shed[@held].is_dated { return }
+  }
+}
+
+fn Model.date(edit self, timber: Timber) {
+  if @shared_years() < 20 { return }
+  if timber.bark_year != timber.beam.truth.bark_year or timber.blank != timber.true_blank() {
+    @mistakes += 1
+    return
+  }
+
+  for age, slot in timber.row() {
+    if slot is some(width) { _ = @record.get_or_insert(timber.bark_year - age, width) }
+  }
+
+  @shed[@held].is_dated = true
+  @lay_out()
+}
+
+fn Model.score_line(self) -> Text {
+  timber = @shed[@held]
+  var score = if timber.blank > 0 { -1 } else { 0 }
+  for age, slot in timber.row() {
+    if slot is some(width) and @record.get(timber.bark_year - age) is some(known) {
+      score += if (known - width).abs() <= 3 { 1 } else { -1 }
+    }
+  }
+
+  words = match score {
+    _ if @shared_years() < 20 => "too little overlap to tell"
+    _ if score >= 15 => "a strong match"
+    _ if score >= 2 => "part of it matches"
+    else => "no match"
+  }
+
+  "{timber.beam.source.title} at {timber.span()} score {score} {words}"
+}
+
+fn Model.shed_entry(self, slot: Int) -> Text {
+  timber = @shed[slot]
+  name = timber.beam.source.title
+  if timber.is_dated { return "✓ {name} {timber.span()}" }
+  marks = match timber.beam.truth.bark_year {
+    0..=1809 => "axe-hewn"
+    1810..=1899 => "pit-sawn"
+    else => "mill-sawn"
+  }
+
+  if slot == @held { "▸ {name} {marks}" } else { "{name} {marks}" }
+}
+
+// Returns a key that brings the newest undated beam nearer to its true position, or none once it's
+// there.
+fn Model.helpful_key(self) -> Key? {
+  timber = @shed[@held]
+  true_year = timber.beam.truth.bark_year
+  if @shed.any(other => not other.is_dated and other.beam.truth.bark_year > true_year) {
+    return :next
+  }
+
+  off = true_year - timber.bark_year
+  if off > 0 {
+    return if off > 5 { :ten_later } else { :later }
+  }
+
+  if off < 0 {
+    return if off < -5 { :ten_earlier } else { :earlier }
+  }
+
+  if timber.blank == timber.true_blank() { return none }
+  lens = @lens else return :zoom
+  target = if timber.true_blank() > 0 { timber.true_blank() } else { timber.blank }
+  if lens < target { :lens_earlier } else if lens > target { :lens_later } else { :mark }
+}
+
+// The program and the model, side by side.
+data Pair { player: Player, model: Model }
+
+// Types the keys into both, and compares them afterward.
+fn Pair.press(edit self, keys: [Key]) {
+  for key in keys { @model.press(key) }
+  screen = @player.press(keys.map(key => key.bytes).join(""))
+  lines = screen.lines().map(line => line.words().list().join(" "))
+
+  model = @model
+  mistakes = model.mistakes.with_noun("mistake", "mistakes")
+  expect lines[0].ends_with(" {mistakes} record {model.first_year()}–2026")
+  for age, width in @player.app.game.record().widths { expect model.record[2026 - age] == width }
+  expect screen.contains("In what year was the oldest barn built?") == model.is_finished()
+  if model.is_finished() { return }
+
+  expect lines.has(model.score_line())
+  for row in 0..4 {
+    expect lines.has("{model.shed_entry(row)} {model.shed_entry(row + 4)}")
+  }
+
+  bark_year = model.shed[model.held].bark_year
+  expect screen.contains(match model.lens {
+    none => "bark {bark_year}┘"
+    some(lens) => "▲ {bark_year - lens}"
+  })
+}
+
+fn Pair.lay_next_beam(edit self) {
+  var ahead = copy @model, keys = List<Key>()
+  while ahead.helpful_key() is some(key) {
+    ahead.press(key)
+    keys.push(key)
+  }
+
+  @press(keys)
+}
+
+fn Pair.date_next_beam(edit self) {
+  @lay_next_beam()
+  @press([:date])
+}
+
+// Random keys alone would hardly ever find a match, so two kinds of step find one for them.
+type Step = press(Key) | hold(Key) | lay_next_beam | date_next_beam
+type Steps = List<Step> where it.size <= 40
+
+test "whatever she presses in any valley, the screen agrees with the model, and she can still win" (
+  number: Int,
+  steps: Steps,
+) {
+  set_time_limit(120s)
+  run_as_written()
+  puzzle = valley.puzzle_for(number)
+  var pair = Pair { player: Player.new(), model: Model.new(puzzle) }
+  pair.player.app = App.new(1, puzzle)
+  pair.press([])
+  for step in steps {
+    if pair.model.is_finished() { break }
+    match step {
+      :press(key) => pair.press([key])
+      :hold(key) => pair.press(List.filled(12, key))
+      :lay_next_beam => pair.lay_next_beam()
+      :date_next_beam => pair.date_next_beam()
+    }
+  }
+
+  while not pair.model.is_finished() { pair.date_next_beam() }
+  barns = puzzle.beams.filter(beam => beam.source.title.contains("Barn"))
+  year = barns.map(beam => beam.truth.bark_year).min() else panic("there's no barn")
+  expect pair.player.press("{year}{enter}").contains("The oldest barn was built in {year}.")
+  expect pair.player.app.game.mistakes == pair.model.mistakes
+}
