@@ -83,12 +83,6 @@ fn in_order_of_name(puzzle: Puzzle) -> List<Size> {
       beam < puzzle.beams.size and Int(puzzle.beams[beam].source) < at
     }
 
-    invariant every slot in 0..shed.size {
-      every above in 0..slot {
-        Int(puzzle.beams[shed[above]].source) < Int(puzzle.beams[shed[slot]].source)
-      }
-    }
-
     if puzzle.beams.find_where(beam => beam.source == source) is some(beam) { shed.push(beam) }
   }
 

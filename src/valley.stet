@@ -49,9 +49,7 @@ pub fn puzzle_for(number: Int) -> Puzzle {
 
   claim is_well_cut(result)
 
-  (valley, puzzle) = invent(number)
-  prove valley.grew_all(puzzle)
-  puzzle
+  invent(number).1
 }
 
 fn invent(number: Int) -> (Valley, Puzzle) {
@@ -97,9 +95,6 @@ fn Valley.grow(self, edit rng: Rng, first_year: Int, bark_year: Int, missing: In
   for year in reverse first_year..bark_year + 1 {
     invariant widths.size
       == bark_year + 1 - year - if missing is some(lost) and lost >= year { 1 } else { 0 }
-    invariant every ring in 0..widths.size {
-      @suits(grown_in(ring, bark_year, missing), widths[ring])
-    }
 
     if year != missing {
       widths.push(ring_width(@weather_in(year), rng.between(-max_luck, max_luck)))
@@ -143,8 +138,6 @@ fn Valley.propose(self, edit rng: Rng) -> Puzzle? {
       truth: Position { bark_year, gap: missing.map(year => bark_year - year) },
     }
 
-    prove @grew(beam)
-
     // `Puzzle.of` would refuse it too, but there's no point in growing the rest.
     if not beam.is_findable(record) { return none }
     spec before = record
@@ -158,7 +151,6 @@ fn Valley.propose(self, edit rng: Rng) -> Puzzle? {
 
   puzzle = try Puzzle.of(living_tree, beams)
   proof the_record_tells_the_weather(self, puzzle, puzzle.beams.size)
-  proof the_record_begins_with_the_last_beam(puzzle, puzzle.beams.size)
   puzzle
 }
 

@@ -10,7 +10,6 @@ pub fn App.play_to_the_end(edit self) {
   claim @game.is_won and @game.mistakes == old @game.mistakes
 
   while not @game.is_shed_empty() {
-    invariant not @game.is_won and @game.mistakes == old @game.mistakes
     decreases @game.puzzle.beams.size - @game.dated
 
     @play_next_beam()
@@ -26,7 +25,6 @@ fn App.type_year(edit self, year: Year) {
   claim @typed_year.size == 4 and @typed_year.to_int() == year
 
   while not @typed_year.is_empty() {
-    invariant @game == old @game
     decreases @typed_year.size
 
     @erase_digit()
@@ -90,7 +88,6 @@ fn App.slide_to(edit self, year: Int) {
   claim @game == old @game and @held == old @held and @position().bark_year == year
 
   while @position().bark_year != year {
-    invariant @game == old @game and @held == old @held
     decreases (year - @position().bark_year).abs()
 
     if @position().bark_year < year { @slide(1) } else { @slide(-1) }

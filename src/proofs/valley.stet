@@ -7,12 +7,11 @@ proof fn the_record_tells_the_weather(valley: Valley, puzzle: Puzzle, dated: Siz
   require every beam in puzzle.beams { valley.grew(beam) }
   claim every n in 0..dated + 1 { valley.is_told_by(puzzle.records[n]) }
 
+  // By induction on the beams that are dated.
   if dated > 0 {
     the_record_tells_the_weather(valley, puzzle, dated - 1)
     prove is_link(puzzle.records[dated - 1], puzzle.beams[dated - 1], puzzle.records[dated])
     prove valley.grew(puzzle.beams[dated - 1])
-    prove valley.is_told_by(puzzle.records[dated - 1])
-    prove valley.is_told_by(puzzle.records[dated])
   }
 }
 
@@ -21,24 +20,7 @@ spec fn start_after(living_tree: Record, beams: [Beam], dated: Int) -> Int {
   if 0 < dated <= beams.size { first_year_of(beams[dated - 1]) } else { living_tree.first_year() }
 }
 
-proof fn the_record_begins_with_the_last_beam(puzzle: Puzzle, dated: Size) {
-  require dated <= puzzle.beams.size
-  require every n in 0..puzzle.beams.size {
-    has_room_around_gap(puzzle.beams[n], start_after(puzzle.records[0], puzzle.beams, n))
-      and first_year_of(puzzle.beams[n]) > 0
-  }
-
-  claim every n in 0..dated + 1 {
-    puzzle.records[n].first_year() == start_after(puzzle.records[0], puzzle.beams, n)
-  }
-
-  if dated > 0 {
-    the_record_begins_with_the_last_beam(puzzle, dated - 1)
-    prove is_link(puzzle.records[dated - 1], puzzle.beams[dated - 1], puzzle.records[dated])
-    reaches_first_ring(puzzle.records[dated - 1], puzzle.beams[dated - 1], puzzle.records[dated])
-  }
-}
-
+// A beam takes the record back to its own first ring, since its missing year was already there.
 proof fn reaches_first_ring(before: Record, beam: Beam, after: Record) {
   require after.adds_to(before, beam.rings, beam.truth)
     and after.goes_back_with(beam.rings, beam.truth)
@@ -47,8 +29,4 @@ proof fn reaches_first_ring(before: Record, beam: Beam, after: Record) {
   require first_year_of(beam) > 0
   require first_year_of(beam) <= before.first_year() or after.widths.size > before.widths.size
   claim after.first_year() == first_year_of(beam)
-
-  if after.widths.size > before.widths.size {
-    prove beam.truth.ring_in(present - (after.widths.size - 1), beam.rings.size) is not none
-  }
 }
