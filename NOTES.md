@@ -28,6 +28,8 @@
 - A score of 15 is "a strong match", and one of 2 is "part of it matches". Every true match is
   strong. A beam that lacks a ring isn't strong at or just before its true year until it's marked,
   and partly matches at one of the two.
+- No two beams come from the same place. The shed lists them by name, which gives no hint of their
+  order.
 - Beams felled from 1900 are mill-sawn, those from 1810 pit-sawn, and older ones axe-hewn.
 - A wrong date or a wrong year counts as a mistake, and there's no limit on them. Trying a date with
   too little overlap doesn't count.

@@ -25,20 +25,42 @@ A position scores 1 for each ring whose width is within 3 of the record's. It lo
 ring on the record, and 1 for a mark. A barn was built in the year of its beam's bark ring.
 
 ## What's proved
+Of the rings and the valley:
 - Each ring has one year, which no other ring of that beam has. A missing ring moves all the earlier
   ones back a year, and none of the later ones.
-- Every puzzle that's offered has a chain of overlapping beams back to a barn, and each beam's true
-  match outscores every other year and mark, on the record that it's dated against. This is checked
-  on each puzzle before it's offered, and the proof is that the check lets no other kind through.
-- Dating accepts a beam's true position whenever it overlaps enough, and never another. While beams
-  are left, there's one that it would accept.
-- Each dated beam lengthens the record with its own rings, and changes no year that was there.
+- In every valley, a beam's true date is when its tree really grew. A dry year is narrow or missing
+  in every tree that lived through it, and narrow on the record at every stage. No other year is.
+- A missing year is a dry one, with at least ten rings on each side that the beam shares with the
+  record that it's dated against.
+- The tool marks change in 1810 and 1900, and no undated beam has newer ones than the next to date.
+
+Of the game:
+- The score is as it's described above. The verdict beside it changes at 2 and 15 points, and takes
+  20 shared years.
+- Dating accepts a beam's true position whenever it shares 20 years with the record, and never
+  another.
+- Each dated beam takes the record back to its own first ring, and changes no year that was there.
 - The game is won only once every beam is dated, and then by just the earliest barn's year.
-- A ring is made narrow if the weather that it's grown in is dry, and only then.
+- A mistake is a wrong date that shares 20 years with the record, or a wrong year for the barn. Each
+  counts once, and no other move counts.
+- The shed's list has every beam once. While any is undated, the one in hand is, and its bark ring
+  is on the record.
+- You're never stuck. Whatever moves you've made, the moves that the keys stand for can still reach
+  each true year and mark, type the barn's year and win, with no further mistake or crash. That
+  proof stops at the moves: which key makes each is only tested.
+
+## What's checked on each puzzle
+These are checked before a puzzle is offered, and the proof is that no other kind gets through.
+- A chain of overlapping beams, each from a different place, leads back to a barn.
+- Each beam's true match outscores every other year and mark, on the record that it's dated against.
+- The verdicts there lead to it. The true match is strong. A beam that lacks a ring partly matches
+  at or just before its true year, and isn't strong at either until it's marked.
 
 ## What's only tested
-- That each tree is grown in the right years' weather, so that a beam's stored date is the real one.
-- That a valley's number soon leads to a puzzle that passes the check.
-- That "enough" overlap is 20 years, and the words beside the score.
-- The screen and the keys, including that they can reach each true match. The tests play whole
-  valleys by keyboard, and test/run.stet types into the built program.
+- That a valley's number soon leads to a puzzle that passes the check, and always to the same one.
+- That the living tree has 90 rings, and that there are eight beams, of which three lack a ring and
+  the first doesn't.
+- All that's drawn, including the words for each verdict and tool mark, and the order of the names.
+- Which key makes which move and how far it goes, the help, quitting and starting a new valley.
+  src/model.tests plays random keys in random valleys, compares the screen with a plain model, and
+  then wins the game. test/run.stet types into the built program.
