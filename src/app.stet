@@ -58,7 +58,12 @@ pub fn App.beam(self) -> read Beam { @game.puzzle.beams[@held] }
 
 pub fn App.position(self) -> Position { @positions[@held] }
 
-pub fn App.shed(self) -> List<Size> { in_order_of_name(@game.puzzle) }
+// This is the list that's drawn, so it has to be the one that the claims below are about.
+pub fn App.shed(self) -> List<Size> {
+  claim result == in_order_of_name(@game.puzzle)
+
+  in_order_of_name(@game.puzzle)
+}
 
 // Returns the beams' indexes in order of name, since the puzzle's own order is the answer.
 fn in_order_of_name(puzzle: Puzzle) -> List<Size> {
