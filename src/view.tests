@@ -197,6 +197,20 @@ test "an invented valley can be won from the keyboard" {
   expect screen.contains("didn't make one mistake") and not screen.contains("…")
 }
 
+test "the right beam at its true year can read no match, and she's told that zooming in may help" {
+  var player = Player.new()
+  player.app = App.in_valley(4)
+  _ = player.lay_next_beam()
+  _ = player.press(enter)
+
+  // The second beam lacks a ring near its bark, and these keys take the mark off again.
+  _ = player.lay_next_beam()
+  screen = player.press("zmz" + enter)
+  expect screen.contains("Mill lintel at 1887–1940          score  -6  no match")
+  expect screen.contains("zoom in")
+  expect player.press("?").contains(`"no match"`)
+}
+
 type Move = listened_for(u8) | resize(u8, u8) | submit
 
 test "whatever she presses, the beam stays on the record and the record stays true" (
