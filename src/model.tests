@@ -255,3 +255,32 @@ test "whatever she presses in any valley, the screen agrees with the model, and 
   expect pair.player.press("{year}{enter}").contains("The oldest barn was built in {year}.")
   expect pair.player.app.game.mistakes == pair.model.mistakes
 }
+
+// At the true year, no slide and no other beam can help, and a mark can only be changed zoomed in.
+test "if only the mark is wrong, the refusal tells her to zoom in, whatever the score" (
+  number: Int,
+  stray_mark: u8,
+) {
+  set_time_limit(120s)
+  run_as_written()
+  var player = Player.new()
+  player.app = App.in_valley(number)
+  for beam in copy player.app.game.puzzle.beams {
+    while player.app.held != player.app.game.dated { player.app.pick(1) }
+    player.app.slide(beam.truth.bark_year - player.app.position().bark_year)
+    if beam.truth.gap is not none { expect player.advice().contains("zoom in") }
+
+    gap = 1 + stray_mark % (beam.rings.size - 1)
+    _ = player.press("z" + ".".repeat(60) + ",".repeat(gap - 1) + "mz")
+    if beam.truth.gap != gap { expect player.advice().contains("zoom in") }
+    player.app.play_next_beam()
+  }
+}
+
+// Tries to date the beam in hand, and returns the refusal in lower case.
+fn Player.advice(edit self) -> Text {
+  screen = @press(enter)
+  refusal = screen.lines().first_where(line => line.starts_with("✗")) else panic("it was accepted")
+  expect not refusal.contains("…")
+  refusal.lower_ascii()
+}
