@@ -27,7 +27,9 @@
 - Where a beam overlaps the record, the record keeps its own widths. They aren't averaged.
 - A score of 15 is "a strong match", and one of 2 is "part of it matches". Every true match is
   strong. A beam that lacks a ring isn't strong at or just before its true year until it's marked,
-  and partly matches at one of the two.
+  and partly matches at one of the two. The other can read "no match", and the rules page says so.
+- A refusal gives away no more than the score. If the overlap is enough, it always suggests zooming
+  in, since only the mark may be wrong.
 - No two beams come from the same place. The shed lists them by name, which gives no hint of their
   order.
 - Beams felled from 1900 are mill-sawn, those from 1810 pit-sawn, and older ones axe-hewn.

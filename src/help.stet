@@ -25,7 +25,8 @@ pub fn show() {
       "Zoom",
       "If only part of it matches, the tree may have grown no ring in a dry year. Slide it until "
         + "the newer part matches, put the lens on the dry year where the ✗s begin, and mark it. "
-        + "That costs 1, and moves all the earlier rings back a year.",
+        + "That costs 1, and moves all the earlier rings back a year. Until it's marked, "
+        + "even the true year can read \"no match\".",
     )
     step("Date", "Each beam that you date takes the record further into the past.")
   })

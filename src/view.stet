@@ -156,11 +156,12 @@ fn notice_line(app: App) {
   }
 }
 
-// This says no more than the score does, so a wrong date doesn't buy a clue.
+// This says no more than the score does, so a wrong date doesn't buy a clue. Even a poor score can
+// be the true year's, if the mark is wrong.
 fn refusal(verdict: Verdict) -> Text {
   match verdict {
     :too_short => "A beam has to share at least {min_overlap} years with the record."
-    :poor => "The rings don't match here. Slide it on, or try another beam."
+    :poor => "The rings don't match here. Slide on, try another beam, or zoom in to see why."
     :promising => "Only part of it matches. Zoom in: is a ring missing?"
     :strong => "Close, but not the true match. Zoom in, and look where the rings clash."
   }
