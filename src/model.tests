@@ -2,6 +2,7 @@
 // The model follows README.md and NOTES.md, and takes nothing from the program but the rings and
 // their true dates.
 import ./app { App }
+import ./chart_reader { Drawn, read_chart }
 import ./player { Player, down, enter, left, page_down, page_up, right, up }
 import ./puzzle { Beam, Puzzle }
 import ./valley
@@ -145,6 +146,33 @@ fn Model.score_line(self) -> Text {
   "{timber.beam.source.title} at {timber.span()} score {score} {words}"
 }
 
+// What the chart should have for this year. The widest ring, 32, fills a bar's rows.
+fn Model.drawn_in(self, year: Int, bar_rows: Int) -> Drawn {
+  timber = @shed[@held]
+  known = @record.get(year) else 0
+  width = (timber.row().get(timber.bark_year - year) else none) else 0
+
+  var between = List<Text>()
+  if @lens is none {
+    if 1 <= known <= 4 and 1 <= width <= 4 { between.push("┃") }
+  } else {
+    if known > 0 { between.push("{known}") }
+    if known > 0 and width > 0 {
+      between.push(if (known - width).abs() <= 3 { "=" } else { "✗" })
+    }
+
+    if width > 0 { between.push("{width}") }
+    if timber.blank > 0 and year == timber.bark_year - timber.blank { between.push("∅") }
+  }
+
+  Drawn {
+    year,
+    record_bar: (known * bar_rows * 8).ceil_div(32),
+    beam_bar: (width * bar_rows * 8).ceil_div(32),
+    between: between.join(" "),
+  }
+}
+
 fn Model.shed_entry(self, slot: Int) -> Text {
   timber = @shed[slot]
   name = timber.beam.source.title
@@ -208,6 +236,10 @@ fn Pair.press(edit self, keys: [Key]) {
     none => "bark {bark_year}┘"
     some(lens) => "▲ {bark_year - lens}"
   })
+
+  chart = read_chart(screen, is_zoomed: model.lens is not none)
+  expect chart.years.any(drawn => drawn.year == bark_year - (model.lens else 0))
+  for drawn in chart.years { expect drawn == model.drawn_in(drawn.year, chart.bar_rows) }
 }
 
 fn Pair.lay_next_beam(edit self) {
