@@ -210,6 +210,9 @@ fn Model.helpful_key(self) -> Key? {
   if lens < target { :lens_earlier } else if lens > target { :lens_later } else { :mark }
 }
 
+// Every valley here goes by this number, which is the longest that the game deals.
+const shown_number = 99_999
+
 // The program and the model, side by side.
 data Pair { player: Player, model: Model }
 
@@ -221,10 +224,18 @@ fn Pair.press(edit self, keys: [Key]) {
 
   model = @model
   mistakes = model.mistakes.with_noun("mistake", "mistakes")
-  expect lines[0].ends_with(" {mistakes} record {model.first_year()}–2026")
+  expect lines[0]
+    == "Dating Old Timbers valley {shown_number} {mistakes} record {model.first_year()}–2026"
   for age, width in @player.app.game.record().widths { expect model.record[2026 - age] == width }
   expect screen.contains("In what year was the oldest barn built?") == model.is_finished()
-  if model.is_finished() { return }
+  if model.is_finished() {
+    // She reads her answer off this list.
+    for timber in model.shed {
+      expect lines.any(line => line.starts_with("{timber.beam.source.title} {timber.span()} ▆"))
+    }
+
+    return
+  }
 
   expect lines.has(model.score_line())
   for row in 0..4 {
@@ -269,7 +280,7 @@ test "whatever she presses in any valley, the screen agrees with the model, and 
   run_as_written()
   puzzle = valley.puzzle_for(number)
   var pair = Pair { player: Player.new(), model: Model.new(puzzle) }
-  pair.player.app = App.new(1, puzzle)
+  pair.player.app = App.new(shown_number, puzzle)
   pair.press([])
   for step in steps {
     if pair.model.is_finished() { break }
