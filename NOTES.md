@@ -1,6 +1,18 @@
 # Notes
 
 ## Open questions about the spec
+- **May the right beam read "no match" at its true year, until its missing ring is marked?** Taken
+  as yes. It happens in 65% of valleys, and "part of it matches" then shows a year too early, where
+  no mark helps. In valley 4, the Mill lintel scores 9 at 1939 and -6 at its true 1940. The verdict
+  could judge the newer rings alone instead. Refusing such puzzles would change most numbered
+  valleys.
+- **May a beam look right before its turn?** Taken as yes. In 17% of valleys, one partly matches by
+  luck. In 6%, one that shares 19 years reads "a strong match" if it's laid a year late and marked
+  next to the bark, and dating it there is a mistake. In valley 23, that's the Crag Barn cruck at
+  1923, once the first beam is dated. Refusing such puzzles would change those numbered valleys.
+- **Is Enter a mistake when she presses it twice?** Taken as yes. The same wrong date counts each
+  time. An extra Enter after the rules page or a right date tries the next beam where it starts,
+  which is never right. Enter could instead do nothing until she has moved or changed beams.
 - **Which "other positions" does a true match have to outscore, and when?** Taken as every year of
   the record for the bark ring, each with no missing ring and with one marked between any two rings.
   It's judged on the record as it stands when that beam can be dated. Ties don't count as wins.
@@ -22,7 +34,8 @@
 - The present is 2026, and the living tree has 90 rings.
 - Three beams lack one ring each, and the first to be dated never does. The missing year is always
   a dry one that's already on the record, with at least ten shared rings on each side.
-- A beam can have one mark at most. Marking another year moves it.
+- A beam can have one mark at most. Marking another year moves it, and it slides with the beam.
+- Picking a beam zooms out. Once every beam is dated, ? no longer shows the rules.
 - A beam's bark ring can't be slid off either end of the record.
 - Where a beam overlaps the record, the record keeps its own widths. They aren't averaged.
 - A score of 15 is "a strong match", and one of 2 is "part of it matches". Every true match is

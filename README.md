@@ -42,7 +42,7 @@ Of the game:
 - Each dated beam takes the record back to its own first ring, and changes no year that was there.
 - The game is won only once every beam is dated, and then by just the earliest barn's year.
 - A mistake is a wrong date that shares 20 years with the record, or a wrong year for the barn. Each
-  counts once, and no other move counts.
+  try counts, even a repeated one, and no other move does.
 - The shed's list has every beam once. While any is undated, the one in hand is, and its bark ring
   is on the record.
 - You're never stuck. Whatever moves you've made, the moves that the keys stand for can still reach
@@ -53,14 +53,18 @@ Of the game:
 These are checked before a puzzle is offered, and the proof is that no other kind gets through.
 - A chain of overlapping beams, each from a different place, leads back to a barn.
 - Each beam's true match outscores every other year and mark, on the record that it's dated against.
-- The verdicts there lead to it. The true match is strong. A beam that lacks a ring partly matches
-  at or just before its true year, and isn't strong at either until it's marked.
+- The true match is "a strong match" there. A beam that lacks a ring partly matches at its true year
+  or the one before, and isn't strong at either until it's marked.
+
+So the words beside the score are only hints. A near miss can be strong too, and the true year can
+read "no match" while the mark is wrong. A beam's scores before its turn aren't checked at all.
 
 ## What's only tested
 - That a valley's number soon leads to a puzzle that passes the check, and always to the same one.
 - That the living tree has 90 rings, and that there are eight beams, of which three lack a ring and
   the first doesn't.
-- All that's drawn, including the words for each verdict and tool mark, and the order of the names.
+- All that's drawn, including the chart, the words for each verdict, refusal and tool mark, and the
+  order of the names.
 - Which key makes which move and how far it goes, the help, quitting and starting a new valley.
   src/model.tests plays random keys in random valleys, compares the screen with a plain model, and
   then wins the game. test/run.stet types into the built program.
