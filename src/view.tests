@@ -1,5 +1,5 @@
 import ./player { Player, down, enter, left, page_down, page_up, right, up }
-import ./puzzle { Puzzle }
+import ./puzzle { Puzzle, Source }
 import ./samples { barn, living_tree }
 
 fn screen_after(keys: Str) -> Text {
@@ -209,6 +209,67 @@ test "the right beam at its true year can read no match, and she's told that zoo
   expect screen.contains("Mill lintel at 1887–1940          score  -6  no match")
   expect screen.contains("zoom in")
   expect player.press("?").contains(`"no match"`)
+}
+
+fn player_in(valley: Int) -> Player {
+  var player = Player.new()
+  player.app = App.in_valley(valley)
+  player
+}
+
+// Lays a beam with its bark ring in this year and just this mark, using only the keys.
+fn Player.lay(edit self, source: Source, bark_year: Int, mark: Int? = none) -> Text {
+  while @app.beam().source != source { _ = @press(down) }
+  if @app.position().gap is not none { _ = @press("zmz") }
+  years = bark_year - @app.position().bark_year
+  _ = @press(if years < 0 { left.repeat(-years) } else { right.repeat(years) })
+  if mark is some(year) {
+    _ = @press("z" + ".".repeat(60) + ",".repeat(bark_year - year - 1) + "mz")
+  }
+
+  expect @app.position().bark_year == bark_year and @app.position().missing_year() == mark
+  @press("")
+}
+
+// Presses Enter, and returns the count of mistakes that's then on the screen.
+fn Player.mistakes_after_enter(edit self) -> Int {
+  screen = @press(enter)
+  (before, _) = screen.cut_text(" mistake")
+  before.words().last()?.to_int() else panic("the title has no count")
+}
+
+// The record reaches 1904, and the Crag Barn cruck's turn hasn't come.
+fn player_with_inn_dated() -> Player {
+  var player = player_in(23)
+  _ = player.lay(:inn, 1982)
+  expect player.press(enter).contains("record 1904–2026")
+  player
+}
+
+test "nineteen rings and a mark are too little overlap, however well they score" {
+  (mark, score) = each((1922, "16"), (1904, "-8"))
+  var player = player_with_inn_dated()
+  expect player.lay(:crag_barn, 1923, mark).contains("score  {score}  too little overlap to tell")
+  expect player.mistakes_after_enter() == 0
+  expect player.press("").contains("✗ A beam has to share at least 20 rings with the record.")
+}
+
+test "twenty rings are enough, whether the mark is on the record or off it" {
+  var player = player_with_inn_dated()
+  expect player.lay(:crag_barn, 1923, 1903).contains("score  -7  no match")
+  expect player.mistakes_after_enter() == 1
+  expect player.lay(:crag_barn, 1924, 1923).contains("score  -9  no match")
+  expect player.mistakes_after_enter() == 2
+}
+
+test "a beam that lacks a ring partly matches a year early, and is dated once it's marked" {
+  var player = player_in(4)
+  _ = player.lay(:granary, 1989)
+  expect player.mistakes_after_enter() == 0
+  expect player.lay(:mill, 1939).contains("score   9  part of it matches")
+  expect player.lay(:mill, 1940).contains("score  -6  no match")
+  expect player.lay(:mill, 1940, 1930).contains("score  22  a strong match")
+  expect player.press(enter).contains("✓ Mill lintel: felled in 1940.")
 }
 
 type Move = listened_for(u8) | resize(u8, u8) | submit
