@@ -54,6 +54,11 @@ pub fn Game.date(edit self, beam: Size, position: Position) -> Bool {
   // She's never blamed for a true date, even one that she tries too early.
   claim if position == @puzzle.beams[beam].truth { @mistakes == old @mistakes }
 
+  // With fewer than twenty rings on the record, a date is neither accepted nor held against her.
+  claim if (old self).record().shared_rings(@puzzle.beams[beam].rings, position) < 20 {
+    not result and @mistakes == old @mistakes
+  }
+
   claim if not result { @dated == old @dated }
   claim @puzzle == old @puzzle and @is_won == old @is_won
 

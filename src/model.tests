@@ -61,6 +61,10 @@ fn Model.is_finished(self) -> Bool { @shed.all(timber => timber.is_dated) }
 
 fn Model.shared_years(self) -> Int { @shed[@held].bark_year - @first_year() + 1 }
 
+fn Model.shared_rings(self) -> Int {
+  @shed[@held].row().first_items(@shared_years()).count(slot => slot is not none)
+}
+
 fn Model.lay_out(edit self) {
   start = @first_year() + 19
   for edit timber in @shed {
@@ -113,7 +117,7 @@ fn Model.pick(edit self, step: Int) {
 }
 
 fn Model.date(edit self, timber: Timber) {
-  if @shared_years() < 20 { return }
+  if @shared_rings() < 20 { return }
   if timber.bark_year != timber.beam.truth.bark_year or timber.blank != timber.true_blank() {
     @mistakes += 1
     return
@@ -137,7 +141,7 @@ fn Model.score_line(self) -> Text {
   }
 
   words = match score {
-    _ if @shared_years() < 20 => "too little overlap to tell"
+    _ if @shared_rings() < 20 => "too little overlap to tell"
     _ if score >= 15 => "a strong match"
     _ if score >= 2 => "part of it matches"
     else => "no match"
@@ -186,16 +190,21 @@ fn Model.shed_entry(self, slot: Int) -> Text {
   if slot == @held { "▸ {name} {marks}" } else { "{name} {marks}" }
 }
 
-// Returns a key that brings the newest undated beam nearer to its true position, or none once it's
-// there.
-fn Model.helpful_key(self) -> Key? {
-  timber = @shed[@held]
-  true_year = timber.beam.truth.bark_year
-  if @shed.any(other => not other.is_dated and other.beam.truth.bark_year > true_year) {
-    return :next
-  }
+// A date for the beam in this slot of the shed.
+data Guess { slot: Int, bark_year: Int, blank: Int }
 
-  off = true_year - timber.bark_year
+// The true date of the newest undated beam.
+fn Model.right_guess(self) -> Guess {
+  slot = @shed.find_max_by(timber => (not timber.is_dated, timber.beam.truth.bark_year))
+    else panic("there are no beams")
+  Guess { slot, bark_year: @shed[slot].beam.truth.bark_year, blank: @shed[slot].true_blank() }
+}
+
+// Returns a key that brings the beam nearer to that date, or none once it's there.
+fn Model.key_toward(self, guess: Guess) -> Key? {
+  if @held != guess.slot { return :next }
+  timber = @shed[@held]
+  off = guess.bark_year - timber.bark_year
   if off > 0 {
     return if off > 5 { :ten_later } else { :later }
   }
@@ -204,9 +213,9 @@ fn Model.helpful_key(self) -> Key? {
     return if off < -5 { :ten_earlier } else { :earlier }
   }
 
-  if timber.blank == timber.true_blank() { return none }
+  if timber.blank == guess.blank { return none }
   lens = @lens else return :zoom
-  target = if timber.true_blank() > 0 { timber.true_blank() } else { timber.blank }
+  target = if guess.blank > 0 { guess.blank } else { timber.blank }
   if lens < target { :lens_earlier } else if lens > target { :lens_later } else { :mark }
 }
 
@@ -253,9 +262,9 @@ fn Pair.press(edit self, keys: [Key]) {
   for drawn in chart.years { expect drawn == model.drawn_in(drawn.year, chart.bar_rows) }
 }
 
-fn Pair.lay_next_beam(edit self) {
+fn Pair.lay(edit self, guess: Guess) {
   var ahead = copy @model, keys = List<Key>()
-  while ahead.helpful_key() is some(key) {
+  while ahead.key_toward(guess) is some(key) {
     ahead.press(key)
     keys.push(key)
   }
@@ -263,13 +272,22 @@ fn Pair.lay_next_beam(edit self) {
   @press(keys)
 }
 
-fn Pair.date_next_beam(edit self) {
-  @lay_next_beam()
+fn Pair.date(edit self, guess: Guess) {
+  @lay(guess)
   @press([:date])
 }
 
-// Random keys alone would hardly ever find a match, so two kinds of step find one for them.
-type Step = press(Key) | hold(Key) | lay_next_beam | date_next_beam
+// Returns a date for the beam in hand at which it has about twenty rings on the record. The mark
+// can be by the bark, on the record's first year or just off it.
+fn Model.guess_near_old_end(self, choice: u8) -> Guess {
+  years = 19 + Int(choice) % 3
+  blank = [0, 1, years - 1, years][choice / 3 % 4]
+  Guess { slot: @held, bark_year: @first_year() + years - 1, blank }
+}
+
+// Random keys alone would hardly ever find a match, or the least overlap that counts, so some kinds
+// of step find those for them.
+type Step = press(Key) | hold(Key) | lay_next_beam | date_next_beam | date_near_old_end(u8)
 type Steps = List<Step> where it.size <= 40
 
 test "whatever she presses in any valley, the screen agrees with the model, and she can still win" (
@@ -287,12 +305,13 @@ test "whatever she presses in any valley, the screen agrees with the model, and 
     match step {
       :press(key) => pair.press([key])
       :hold(key) => pair.press(List.filled(12, key))
-      :lay_next_beam => pair.lay_next_beam()
-      :date_next_beam => pair.date_next_beam()
+      :lay_next_beam => pair.lay(pair.model.right_guess())
+      :date_next_beam => pair.date(pair.model.right_guess())
+      :date_near_old_end(choice) => pair.date(pair.model.guess_near_old_end(choice))
     }
   }
 
-  while not pair.model.is_finished() { pair.date_next_beam() }
+  while not pair.model.is_finished() { pair.date(pair.model.right_guess()) }
   barns = puzzle.beams.filter(beam => beam.source.title.contains("Barn"))
   year = barns.map(beam => beam.truth.bark_year).min() else panic("there's no barn")
   expect pair.player.press("{year}{enter}").contains("The oldest barn was built in {year}.")

@@ -92,8 +92,23 @@ pub fn Record.overlaps_enough(self, position: Position) -> Bool {
   position.bark_year - @first_year() + 1 >= min_overlap
 }
 
+// How many of the beam's rings fall in a year that the record has.
+pub spec fn Record.shared_rings(self, beam: [Width], position: Position) -> Int {
+  @shared_among(position, beam.size)
+}
+
+// The same for its outermost `count` rings.
+spec fn Record.shared_among(self, position: Position, count: Size) -> Int {
+  if count == 0 { return 0 }
+  ring = count - 1
+  @shared_among(position, ring) + if @width_in(position.year_of(ring)) is none { 0 } else { 1 }
+}
+
 pub fn Record.verdict(self, beam: [Width], position: Position) -> Verdict {
   claim result == @defined_verdict(beam, position)
+
+  // Nothing is called a match on fewer than twenty rings.
+  claim (result is :too_short) == (@shared_rings(beam, position) < 20)
 
   if not @overlaps_enough(position) { return :too_short }
   points = @score(beam, position)
