@@ -7,9 +7,7 @@
   could judge the newer rings alone instead. Refusing such puzzles would change most numbered
   valleys.
 - **May a beam look right before its turn?** Taken as yes. In 17% of valleys, one partly matches by
-  luck. In 6%, one that shares 19 years reads "a strong match" if it's laid a year late and marked
-  next to the bark, and dating it there is a mistake. In valley 23, that's the Crag Barn cruck at
-  1923, once the first beam is dated. Refusing such puzzles would change those numbered valleys.
+  luck. Refusing such puzzles would change those numbered valleys.
 - **Is Enter a mistake when she presses it twice?** Taken as yes. The same wrong date counts each
   time. An extra Enter after the rules page or a right date tries the next beam where it starts,
   which is never right. Enter could instead do nothing until she has moved or changed beams.
@@ -29,6 +27,8 @@
 5. A wrong date never gets into my record, and a right one with enough overlap is never refused.
 6. Each beam that I date lengthens the record, and changes no year that I already had.
 7. I win only by naming the year that the oldest barn was built.
+8. No position with fewer than 20 rings on the record is called a match, or accepted. A marked year
+   has no ring, so it doesn't count.
 
 ## Other rules
 - The present is 2026, and the living tree has 90 rings.

@@ -13,7 +13,7 @@ It needs a terminal of at least 80 by 24, and opens with the rules.
 
 | Key | What it does |
 |-|-|
-| ↑ ↓ | Pick a beam. Just one at a time shares the 20 years with the record that dating takes |
+| ↑ ↓ | Pick a beam. Just one at a time shares the 20 rings with the record that dating takes |
 | ← → | Slide it a year, or ten with PgUp and PgDn |
 | z | Zoom in or out |
 | , . | Move the lens, when zoomed in |
@@ -22,7 +22,9 @@ It needs a terminal of at least 80 by 24, and opens with the rules.
 | ? q | Show the rules, or quit |
 
 A position scores 1 for each ring whose width is within 3 of the record's. It loses 1 for each other
-ring on the record, and 1 for a mark. A barn was built in the year of its beam's bark ring.
+ring on the record, and 1 for a mark. It has enough overlap once 20 of the beam's rings lie on the
+record. A marked year has no ring, so it doesn't count. A barn was built in the year of its beam's
+bark ring.
 
 ## What's proved
 Of the rings and the valley:
@@ -36,12 +38,12 @@ Of the rings and the valley:
 
 Of the game:
 - The score is as it's described above. The verdict beside it changes at 2 and 15 points, and takes
-  20 shared years.
-- Dating accepts a beam's true position whenever it shares 20 years with the record, and never
+  20 shared rings.
+- Dating accepts a beam's true position whenever it shares 20 rings with the record, and never
   another.
 - Each dated beam takes the record back to its own first ring, and changes no year that was there.
 - The game is won only once every beam is dated, and then by just the earliest barn's year.
-- A mistake is a wrong date that shares 20 years with the record, or a wrong year for the barn. Each
+- A mistake is a wrong date that shares 20 rings with the record, or a wrong year for the barn. Each
   try counts, even a repeated one, and no other move does.
 - The shed's list has every beam once. While any is undated, the one in hand is, and its bark ring
   is on the record.

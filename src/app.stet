@@ -191,8 +191,8 @@ pub fn App.date(edit self) {
 
   // It's the beam in hand that's judged, at the position on the screen.
   spec was = old self
-  spec is_right =
-    was.position() == was.beam().truth and was.game.record().overlaps_enough(was.position())
+  spec is_right = was.position() == was.beam().truth
+    and was.game.record().overlaps_enough(was.beam().rings, was.position())
   claim @game.dated == was.game.dated + if is_right { 1 } else { 0 }
   claim @game.mistakes
     == was.game.mistakes + if was.game.is_mistake(was.held, was.position()) { 1 } else { 0 }

@@ -33,7 +33,8 @@ pub fn Game.date(edit self, beam: Size, position: Position) -> Bool {
 
   // A wrong date is never accepted, and a right one that overlaps enough is never refused.
   claim result
-    == (position == @puzzle.beams[beam].truth and (old self).record().overlaps_enough(position))
+    == (position == @puzzle.beams[beam].truth
+      and (old self).record().overlaps_enough(@puzzle.beams[beam].rings, position))
 
   // What's accepted is that beam alone, and it outscored every other position.
   claim if result {
@@ -62,7 +63,7 @@ pub fn Game.date(edit self, beam: Size, position: Position) -> Bool {
   claim if not result { @dated == old @dated }
   claim @puzzle == old @puzzle and @is_won == old @is_won
 
-  if not @record().overlaps_enough(position) { return false }
+  if not @record().overlaps_enough(@puzzle.beams[beam].rings, position) { return false }
   if position != @puzzle.beams[beam].truth {
     @mistakes += 1
     return false
@@ -75,7 +76,7 @@ pub fn Game.date(edit self, beam: Size, position: Position) -> Bool {
 pub spec fn Game.is_mistake(self, beam: Size, position: Position) -> Bool {
   beam < @puzzle.beams.size
     and position != @puzzle.beams[beam].truth
-    and @record().overlaps_enough(position)
+    and @record().overlaps_enough(@puzzle.beams[beam].rings, position)
 }
 
 // Returns whether that's when the oldest barn was built. Nobody can know until the shed is empty.
@@ -97,5 +98,6 @@ pub proof fn the_player_is_never_stuck(game: Game) {
   require not game.is_shed_empty()
 
   spec next = game.puzzle.beams[game.dated]
-  claim game.record().allows(next.rings, next.truth) and game.record().overlaps_enough(next.truth)
+  claim game.record().allows(next.rings, next.truth)
+    and game.record().overlaps_enough(next.rings, next.truth)
 }

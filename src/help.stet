@@ -12,7 +12,7 @@ pub fn show() {
     )
     step(
       "Pick",
-      "Just one beam at a time reaches the record, which takes {min_overlap} shared years. "
+      "Just one beam at a time reaches the record, which takes {min_overlap} shared rings. "
         + "Mill-sawn beams are the newest, then pit-sawn, then axe-hewn.",
     )
     step(

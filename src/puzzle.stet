@@ -45,7 +45,9 @@ pub type Puzzle { pub readonly beams: List<Beam>, pub readonly records: List<Rec
 
   // No beam overlaps enough before its turn, so those are the only records that it's dated on.
   claim every n in 0..@beams.size {
-    every earlier in 0..n { not @records[earlier].overlaps_enough(@beams[n].truth) }
+    every earlier in 0..n {
+      not @records[earlier].overlaps_enough(@beams[n].rings, @beams[n].truth)
+    }
   }
 
   // The player knows a beam by where it came from, so no two came from the same place.
@@ -61,7 +63,7 @@ pub type Puzzle { pub readonly beams: List<Beam>, pub readonly records: List<Rec
 
 pub spec fn is_link(before: Record, beam: Beam, after: Record) -> Bool {
   before.allows(beam.rings, beam.truth)
-    and before.overlaps_enough(beam.truth)
+    and before.overlaps_enough(beam.rings, beam.truth)
     and before.outscores_all(beam.rings, beam.truth)
     and after.widths.size > before.widths.size
     and after.adds_to(before, beam.rings, beam.truth)
@@ -92,7 +94,7 @@ pub fn Puzzle.of(living_tree: Record, beams: [Beam]) -> Puzzle? {
   var records: List<Record> = [living_tree]
   for n, beam in beams {
     if beams[..n].any(earlier => earlier.source == beam.source) { return none }
-    if records[..n].any(earlier => earlier.overlaps_enough(beam.truth)) { return none }
+    if records[..n].any(earlier => earlier.overlaps_enough(beam.rings, beam.truth)) { return none }
     records.push(try link(records[n], beam))
   }
 
@@ -104,7 +106,7 @@ fn link(before: Record, beam: Beam) -> Record? {
   claim if result is some(after) { is_link(before, beam, after) and words_lead_to(beam, before) }
 
   if not before.allows(beam.rings, beam.truth) { return none }
-  if not before.overlaps_enough(beam.truth) { return none }
+  if not before.overlaps_enough(beam.rings, beam.truth) { return none }
   if not beam.is_findable(before) { return none }
   if not before.is_best_match(beam.rings, beam.truth) { return none }
   after = before.extended(beam.rings, beam.truth)

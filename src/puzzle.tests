@@ -19,7 +19,7 @@ test "the sources are in order of name" {
   expect Source.all.map(source => source.title).is_sorted()
 }
 
-test "a link needs twenty years of overlap" {
+test "a link needs twenty rings of overlap" {
   expect is_offered([mill(), beam(:holt_barn, 1959, 1915)])
   expect not is_offered([mill(), beam(:holt_barn, 1958, 1915)])
   expect not is_offered([barn()])

@@ -4,7 +4,7 @@ import ./rings { Position, Width, Year, present }
 // Two trees never grow quite alike, so rings agree if their widths are this close.
 pub const tolerance = 3
 
-// A match over fewer years than this could be luck.
+// A match over fewer rings than this could be luck.
 pub const min_overlap = 20
 
 // One width for each year, counting back from the present.
@@ -84,12 +84,11 @@ pub fn Record.allows(self, beam: [Width], position: Position) -> Bool {
   position.bark_year >= @first_year() and position.suits(beam.size)
 }
 
-// Whether the record goes far enough back from the bark ring to date a beam by.
-pub fn Record.overlaps_enough(self, position: Position) -> Bool {
-  // The record has the bark ring's year, and the nineteen before it.
-  claim result == (present - position.bark_year + 20 <= @widths.size)
+// Whether enough of the beam's rings lie on the record to date it by. A marked year has no ring.
+pub fn Record.overlaps_enough(self, beam: [Width], position: Position) -> Bool {
+  claim result == (@shared_rings(beam, position) >= 20)
 
-  position.bark_year - @first_year() + 1 >= min_overlap
+  beam.size >= min_overlap and position.year_of(min_overlap - 1) >= @first_year()
 }
 
 // How many of the beam's rings fall in a year that the record has.
@@ -99,6 +98,14 @@ pub spec fn Record.shared_rings(self, beam: [Width], position: Position) -> Int 
 
 // The same for its outermost `count` rings.
 spec fn Record.shared_among(self, position: Position, count: Size) -> Int {
+  // They're the outermost ones, so there are twenty just if the twentieth is among them.
+  claim 0 <= result <= count
+  claim if count > 0 {
+    (result == count) == (position.year_of(count - 1) >= @first_year())
+  }
+
+  claim (result >= 20) == (count >= 20 and position.year_of(19) >= @first_year())
+
   if count == 0 { return 0 }
   ring = count - 1
   @shared_among(position, ring) + if @width_in(position.year_of(ring)) is none { 0 } else { 1 }
@@ -110,7 +117,7 @@ pub fn Record.verdict(self, beam: [Width], position: Position) -> Verdict {
   // Nothing is called a match on fewer than twenty rings.
   claim (result is :too_short) == (@shared_rings(beam, position) < 20)
 
-  if not @overlaps_enough(position) { return :too_short }
+  if not @overlaps_enough(beam, position) { return :too_short }
   points = @score(beam, position)
   if points >= strong_score {
     :strong
@@ -123,7 +130,7 @@ pub fn Record.verdict(self, beam: [Width], position: Position) -> Verdict {
 
 // The numbers are NOTES.md's, written out so that a slip in a constant can't change both sides.
 pub spec fn Record.defined_verdict(self, beam: [Width], position: Position) -> Verdict {
-  if not @overlaps_enough(position) { return :too_short }
+  if @shared_rings(beam, position) < 20 { return :too_short }
   points = @defined_score(beam, position)
   if points < 2 { :poor } else if points < 15 { :promising } else { :strong }
 }

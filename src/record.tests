@@ -30,11 +30,23 @@ test "a tie isn't a best match" {
   expect not repeating.is_best_match([5, 20, 30], Position { bark_year: each(2026, 2023) })
 }
 
-test "twenty shared years are enough, and nineteen aren't" {
+test "twenty shared rings are enough, and nineteen aren't" {
   record = Record.of_living_tree(List.filled(30, 10))
   expect record.first_year() == 1997
-  expect record.overlaps_enough(Position { bark_year: 2016 })
-  expect not record.overlaps_enough(Position { bark_year: 2015 })
+  beam: List<Width> = List.filled(40, 10)
+  expect record.overlaps_enough(beam, Position { bark_year: 2016 })
+  expect not record.overlaps_enough(beam, Position { bark_year: 2015 })
+  expect record.overlaps_enough(beam[..20], Position { bark_year: 2026 })
+  expect not record.overlaps_enough(beam[..19], Position { bark_year: 2026 })
+}
+
+test "a marked year on the record isn't a shared ring" {
+  record = Record.of_living_tree(List.filled(30, 10))
+  beam: List<Width> = List.filled(40, 10)
+  gap = each(1, 19)
+  expect not record.overlaps_enough(beam, Position { bark_year: 2016, gap })
+  expect record.overlaps_enough(beam, Position { bark_year: 2017, gap })
+  expect record.overlaps_enough(beam, Position { bark_year: 2016, gap: 20 })
 }
 
 test "a beam adds only the years before the record began" {
@@ -47,11 +59,18 @@ test "the added years allow for a missing ring" {
   expect longer.width_in(2018) == 5 and longer.width_in(2017) == 6 and longer.first_year() == 2017
 }
 
+// Returns a beam that scores this much on a record whose widths are all 10.
+fn beam_scoring(points: Int) -> List<Width> {
+  agreeing: List<Width> = List.filled(points + 10, 10)
+  clashing: List<Width> = List.filled(10, 20)
+  agreeing + clashing
+}
+
 test "a verdict follows the score, once there's enough overlap" {
-  record = Record.of_living_tree(List.filled(30, 10))
+  record = Record.of_living_tree(List.filled(40, 10))
   at = Position { bark_year: 2026 }
-  expect record.verdict(List.filled(15, 10), at) == :strong
-  expect record.verdict(List.filled(each(2, 14), 10), at) == :promising
-  expect record.verdict([10], at) == :poor
-  expect record.verdict(List.filled(19, 10), Position { bark_year: 2015 }) == :too_short
+  expect record.verdict(beam_scoring(15), at) == :strong
+  expect record.verdict(beam_scoring(each(2, 14)), at) == :promising
+  expect record.verdict(beam_scoring(1), at) == :poor
+  expect record.verdict(List.filled(each(19, 30), 10), Position { bark_year: 2005 }) == :too_short
 }

@@ -160,7 +160,7 @@ fn notice_line(app: App) {
 // be the true year's, if the mark is wrong.
 fn refusal(verdict: Verdict) -> Text {
   match verdict {
-    :too_short => "A beam has to share at least {min_overlap} years with the record."
+    :too_short => "A beam has to share at least {min_overlap} rings with the record."
     :poor => "The rings don't match here. Slide on, try another beam, or zoom in to see why."
     :promising => "Only part of it matches. Zoom in: is a ring missing?"
     :strong => "Close, but not the true match. Zoom in, and look where the rings clash."

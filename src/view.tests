@@ -61,7 +61,7 @@ test "a wrong date is refused and counted, and the notice goes at the next move"
 
 test "too short an overlap is refused, and isn't counted" {
   screen = screen_after(left + enter)
-  expect screen.contains("at least 20 years") and screen.contains("0 mistakes")
+  expect screen.contains("at least 20 rings") and screen.contains("0 mistakes")
 }
 
 test "a right date lengthens the record, and takes the beam out of play" {
@@ -155,6 +155,7 @@ test "n starts a new valley, but only after a win" {
 test "the help fits the screen, and closing it dates nothing" {
   var player = Player.new()
   page = player.press("?")
+  expect page.words().list().join(" ").contains("20 shared rings")
   expect page.contains("further into the past.") and not page.contains("…")
   screen = player.press(each(enter, "?", "\x1b"))
   expect screen.contains("bark 1989") and screen.contains("0 mistakes")
