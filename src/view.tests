@@ -273,6 +273,65 @@ test "a beam that lacks a ring partly matches a year early, and is dated once it
   expect player.press(enter).contains("✓ Mill lintel: felled in 1940.")
 }
 
+const put_down = "✗ That's only where it was put down. Slide it along the record first."
+
+test "Enter is free where a beam was put down, even after a slide away and back" {
+  var player = player_in(1)
+  player.app.is_reading_help = true
+  screen = player.press(enter.repeat(3))
+  expect screen.contains("Bridge pile at 1891–1956") and screen.contains(" 0 mistakes")
+  expect screen.contains(put_down)
+
+  _ = player.press(right + left)
+  expect player.mistakes_after_enter() == 0 and player.press("").contains(put_down)
+
+  // Once it's marked, only the overlap matters.
+  _ = player.lay(:bridge, 1956, 1950)
+  expect player.mistakes_after_enter() == 0 and player.press("").contains("at least 20 rings")
+  _ = player.lay(:bridge, 1956, 1930)
+  expect player.mistakes_after_enter() == 1
+}
+
+test "a second Enter after a right date is free" {
+  var player = player_in(1)
+  _ = player.lay(:holt_barn, 1986)
+  screen = player.press(enter + enter)
+  expect screen.contains("0 mistakes  record 1893–2026")
+  expect screen.contains("Bridge pile at 1847–1912") and screen.contains(put_down)
+}
+
+test "a wrong date costs one mistake, and another year, mark or beam is another date" {
+  var player = player_in(1)
+  expect player.lay(:bridge, 1957).contains("score -11")
+  for _ in 0..3 {
+    expect player.mistakes_after_enter() == 1
+    expect player.press("").contains("✗ The rings don't match here")
+  }
+
+  _ = player.lay(:bridge, 1958)
+  expect player.mistakes_after_enter() == 2
+  _ = player.lay(:bridge, 1957)
+  expect player.mistakes_after_enter() == 2
+  _ = player.lay(:bridge, 1957, 1950)
+  expect player.mistakes_after_enter() == 3
+  _ = player.lay(:chapel, 1957)
+  expect player.mistakes_after_enter() == 4
+}
+
+test "a wrong date stays paid for as the record grows, and one that was free doesn't" {
+  var player = player_in(1)
+  expect player.mistakes_after_enter() == 0
+  _ = player.lay(:bridge, 1957)
+  expect player.mistakes_after_enter() == 1
+  _ = player.lay(:holt_barn, 1986)
+  expect player.press(enter).contains("record 1893–2026")
+
+  _ = player.lay(:bridge, 1957)
+  expect player.mistakes_after_enter() == 1
+  _ = player.lay(:bridge, 1956)
+  expect player.mistakes_after_enter() == 2
+}
+
 type Move = listened_for(u8) | resize(u8, u8) | submit
 
 test "whatever she presses, the beam stays on the record and the record stays true" (
