@@ -1,5 +1,5 @@
 // The workbench: which beam the player holds, where she has laid it, and what she can do with it.
-part proofs/app
+part proofs/app, proofs/mistakes
 
 import ./game { Game }
 import ./puzzle { Beam, Puzzle, Source }

@@ -60,6 +60,11 @@ pub fn Game.date(edit self, beam: Size, position: Position) -> Bool {
     not result and @mistakes == old @mistakes
   }
 
+  // Nor is she blamed for a beam that lies unmarked on the record's twentieth year.
+  claim if position.gap is none and position.bark_year == (old self).record().first_year() + 19 {
+    @mistakes == old @mistakes
+  }
+
   claim if not result { @dated == old @dated }
   claim @puzzle == old @puzzle and @is_won == old @is_won
 

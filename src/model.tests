@@ -35,13 +35,19 @@ fn Timber.span(self) -> Text { "{@bark_year - @row().size + 1}–{@bark_year}" }
 
 fn Timber.true_blank(self) -> Int { @beam.truth.gap else 0 }
 
+// A date for the beam in this slot of the shed.
+data Guess { slot: Int, bark_year: Int, blank: Int }
+
 // The record maps years to widths, and the shed is in order of name.
 data Model {
   record: Map<Int, Int>,
   shed: List<Timber>,
   held: Int = 0,
   lens: Int? = none,
-  mistakes: Int = 0,
+  tried: List<Guess> = [],
+  paid_for: Set<Guess> = Set(),
+  // How the refusal begins, if the last key earned one.
+  refusal: Text? = none,
 }
 
 fn Model.new(puzzle: Puzzle) -> Model {
@@ -77,6 +83,7 @@ fn Model.lay_out(edit self) {
 
 fn Model.press(edit self, key: Key) {
   timber = copy @shed[@held]
+  @refusal = none
   match key {
     :earlier => @slide(-1)
     :later => @slide(1)
@@ -117,9 +124,25 @@ fn Model.pick(edit self, step: Int) {
 }
 
 fn Model.date(edit self, timber: Timber) {
-  if @shared_rings() < 20 { return }
+  guess = Guess { slot: @held, bark_year: timber.bark_year, blank: timber.blank }
+  @tried.push(guess)
+  if @shared_rings() < 20 {
+    @refusal = "✗ A beam has to share at least 20 rings"
+    return
+  }
+
   if timber.bark_year != timber.beam.truth.bark_year or timber.blank != timber.true_blank() {
-    @mistakes += 1
+    if timber.blank == 0 and @shared_years() == 20 {
+      @refusal = "✗ That's only where it was put down."
+    } else {
+      @paid_for.add(guess)
+      @refusal = match @score() {
+        score if score >= 15 => "✗ Close, but not the true match."
+        score if score >= 2 => "✗ Only part of it matches."
+        else => "✗ The rings don't match here."
+      }
+    }
+
     return
   }
 
@@ -131,7 +154,7 @@ fn Model.date(edit self, timber: Timber) {
   @lay_out()
 }
 
-fn Model.score_line(self) -> Text {
+fn Model.score(self) -> Int {
   timber = @shed[@held]
   var score = if timber.blank > 0 { -1 } else { 0 }
   for age, slot in timber.row() {
@@ -140,6 +163,12 @@ fn Model.score_line(self) -> Text {
     }
   }
 
+  score
+}
+
+fn Model.score_line(self) -> Text {
+  timber = @shed[@held]
+  score = @score()
   words = match score {
     _ if @shared_rings() < 20 => "too little overlap to tell"
     _ if score >= 15 => "a strong match"
@@ -190,9 +219,6 @@ fn Model.shed_entry(self, slot: Int) -> Text {
   if slot == @held { "▸ {name} {marks}" } else { "{name} {marks}" }
 }
 
-// A date for the beam in this slot of the shed.
-data Guess { slot: Int, bark_year: Int, blank: Int }
-
 // The true date of the newest undated beam.
 fn Model.right_guess(self) -> Guess {
   slot = @shed.find_max_by(timber => (not timber.is_dated, timber.beam.truth.bark_year))
@@ -232,7 +258,7 @@ fn Pair.press(edit self, keys: [Key]) {
   lines = screen.lines().map(line => line.words().list().join(" "))
 
   model = @model
-  mistakes = model.mistakes.with_noun("mistake", "mistakes")
+  mistakes = model.paid_for.size.with_noun("mistake", "mistakes")
   expect lines[0]
     == "Dating Old Timbers valley {shown_number} {mistakes} record {model.first_year()}–2026"
   for age, width in @player.app.game.record().widths { expect model.record[2026 - age] == width }
@@ -247,6 +273,7 @@ fn Pair.press(edit self, keys: [Key]) {
   }
 
   expect lines.has(model.score_line())
+  if model.refusal is some(words) { expect lines.any(line => line.starts_with(words)) }
   for row in 0..4 {
     expect lines.has("{model.shed_entry(row)} {model.shed_entry(row + 4)}")
   }
@@ -285,9 +312,22 @@ fn Model.guess_near_old_end(self, choice: u8) -> Guess {
   Guess { slot: @held, bark_year: @first_year() + years - 1, blank }
 }
 
-// Random keys alone would hardly ever find a match, or the least overlap that counts, so some kinds
-// of step find those for them.
-type Step = press(Key) | hold(Key) | lay_next_beam | date_next_beam | date_near_old_end(u8)
+// Tries one of her earlier dates again, if any was for a beam that's still undated.
+fn Pair.date_again(edit self, choice: u8) {
+  guesses = @model.tried.filter(guess => not @model.shed[guess.slot].is_dated)
+  if not guesses.is_empty() { @date(guesses[choice % guesses.size]) }
+}
+
+// Random keys alone would hardly ever find a match, the least overlap that counts or a date that
+// she has tried, so some kinds of step find those for them.
+type Step =
+  | press(Key)
+  | hold(Key)
+  | lay_next_beam
+  | date_next_beam
+  | date_near_old_end(u8)
+  | date_again(u8)
+
 type Steps = List<Step> where it.size <= 40
 
 test "whatever she presses in any valley, the screen agrees with the model, and she can still win" (
@@ -308,6 +348,7 @@ test "whatever she presses in any valley, the screen agrees with the model, and 
       :lay_next_beam => pair.lay(pair.model.right_guess())
       :date_next_beam => pair.date(pair.model.right_guess())
       :date_near_old_end(choice) => pair.date(pair.model.guess_near_old_end(choice))
+      :date_again(choice) => pair.date_again(choice)
     }
   }
 
@@ -315,7 +356,7 @@ test "whatever she presses in any valley, the screen agrees with the model, and 
   barns = puzzle.beams.filter(beam => beam.source.title.contains("Barn"))
   year = barns.map(beam => beam.truth.bark_year).min() else panic("there's no barn")
   expect pair.player.press("{year}{enter}").contains("The oldest barn was built in {year}.")
-  expect pair.player.app.game.mistakes == pair.model.mistakes
+  expect pair.player.app.game.mistakes == pair.model.paid_for.size
 }
 
 // At the true year, no slide and no other beam can help, and a mark can only be changed zoomed in.

@@ -1,0 +1,14 @@
+// "A doubled Enter never costs me a mistake", proved of the workbench. The program never calls
+// this.
+part of app
+
+// Returns the count of mistakes after the first press, which may date the beam or not.
+pub fn App.press_enter_twice(edit self) -> Size {
+  require not @game.is_shed_empty()
+  claim @game.mistakes == result
+
+  @date()
+  after_first = @game.mistakes
+  if not @game.is_shed_empty() { @date() }
+  after_first
+}
