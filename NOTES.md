@@ -8,9 +8,6 @@
   valleys.
 - **May a beam look right before its turn?** Taken as yes. In 17% of valleys, one partly matches by
   luck. Refusing such puzzles would change those numbered valleys.
-- **Is Enter a mistake when she presses it twice?** Taken as yes. The same wrong date counts each
-  time. An extra Enter after the rules page or a right date tries the next beam where it starts,
-  which is never right. Enter could instead do nothing until she has moved or changed beams.
 - **Which "other positions" does a true match have to outscore, and when?** Taken as every year of
   the record for the bark ring, each with no missing ring and with one marked between any two rings.
   It's judged on the record as it stands when that beam can be dated. Ties don't count as wins.
@@ -24,11 +21,14 @@
 3. I'm never stuck: there's always a chain of overlapping beams back to the barn.
 4. The score never misleads me about a beam that I can date: its true match outscores every other
    position.
-5. A wrong date never gets into my record, and a right one with enough overlap is never refused.
+5. A wrong date never gets into my record, however often I try it, and a right one with enough
+   overlap is never refused.
 6. Each beam that I date lengthens the record, and changes no year that I already had.
 7. I win only by naming the year that the oldest barn was built.
 8. No position with fewer than 20 rings on the record is called a match, or accepted. A marked year
    has no ring, so it doesn't count.
+9. I pay for a wrong date exactly once, and never while it has too little overlap or lies as it was
+   put down.
 
 ## Other rules
 - The present is 2026, and the living tree has 90 rings.
@@ -41,13 +41,15 @@
 - A score of 15 is "a strong match", and one of 2 is "part of it matches". Every true match is
   strong. A beam that lacks a ring isn't strong at or just before its true year until it's marked,
   and partly matches at one of the two. The other can read "no match", and the rules page says so.
-- A refusal gives away no more than the score. If the overlap is enough, it always suggests zooming
-  in, since only the mark may be wrong.
+- A refusal gives away no more than the score. If the overlap is enough, it suggests zooming in,
+  since only the mark may be wrong. But where the beam was put down, it says to slide it first.
 - No two beams come from the same place. The shed lists them by name, which gives no hint of their
   order.
 - Beams felled from 1900 are mill-sawn, those from 1810 pit-sawn, and older ones axe-hewn.
-- A wrong date or a wrong year counts as a mistake, and there's no limit on them. Trying a date with
-  too little overlap doesn't count.
-- Dating a beam moves the others to the record's new old end, and clears their marks.
+- A beam is put down unmarked, with its bark ring on the twentieth year of today's record. Sliding
+  it away and back makes no difference. Dating a beam puts all the others down afresh.
+- The same date is the same beam, bark year and mark, or no mark both times. Trying it again gives
+  the usual refusal, and is free whatever came between. A free try doesn't use up its one mistake,
+  and a new valley starts afresh. There's no limit on mistakes.
 - Nothing is saved, so q asks first if a beam is dated and the game isn't won. After a win, n starts
   a random valley.

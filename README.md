@@ -26,6 +26,9 @@ ring on the record, and 1 for a mark. It has enough overlap once 20 of the beam'
 record. A marked year has no ring, so it doesn't count. A barn was built in the year of its beam's
 bark ring.
 
+A wrong date costs one mistake, however often you try it. It's free while it has too little overlap,
+or while the beam lies as the game puts it down. Each wrong year for the barn costs one too.
+
 ## What's proved
 Of the rings and the valley:
 - Each ring has one year, which no other ring of that beam has. A missing ring moves all the earlier
@@ -43,8 +46,10 @@ Of the game:
   another.
 - Each dated beam takes the record back to its own first ring, and changes no year that was there.
 - The game is won only once every beam is dated, and then by just the earliest barn's year.
-- A mistake is a wrong date that shares 20 rings with the record, or a wrong year for the barn. Each
-  try counts, even a repeated one, and no other move does.
+- A wrong date costs a mistake the first time that it's tried with 20 rings on the record, unless the
+  beam then lies as it was put down. It never costs another in that valley. A wrong year for the barn
+  costs one each time, and no other move does.
+- Dating twice in a row never costs more than dating once, whether or not the first is accepted.
 - The shed's list has every beam once. While any is undated, the one in hand is, and its bark ring
   is on the record.
 - You're never stuck. Whatever moves you've made, the moves that the keys stand for can still reach

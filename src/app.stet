@@ -1,9 +1,9 @@
 // The workbench: which beam the player holds, where she has laid it, and what she can do with it.
 part proofs/app, proofs/mistakes
 
-import ./game { Game }
+import ./game { Game, Guess }
 import ./puzzle { Beam, Puzzle, Source }
-import ./record { Verdict, min_overlap }
+import ./record { Verdict }
 import ./rings { Position, Year, present }
 import ./valley
 
@@ -14,7 +14,7 @@ const room_after = 34
 pub const year_digits = 4
 
 // What came of the player's last move.
-pub type Notice = dated(beam: Size) | refused(Verdict) | wrong_year(Int)
+pub type Notice = dated(beam: Size) | refused(Verdict) | only_put_down | wrong_year(Int)
 
 pub type App {
   pub readonly valley_number: Int,
@@ -108,7 +108,7 @@ fn undated(game: Game) -> List<Size> {
 fn App.laid_out(valley_number: Int, take game: Game, notice: Notice?) -> App {
   claim result.game == old game and result.is_laid_out()
 
-  start = Position { bark_year: game.record().first_year() + min_overlap - 1 }
+  start = game.put_down_position()
   positions = List.filled(game.puzzle.beams.size, start)
   held = undated(game).first() else 0
   App { valley_number, game, held, positions, middle_year: start.bark_year + 3, notice }
@@ -196,12 +196,21 @@ pub fn App.date(edit self) {
   claim @game.dated == was.game.dated + if is_right { 1 } else { 0 }
   claim @game.mistakes
     == was.game.mistakes + if was.game.is_mistake(was.held, was.position()) { 1 } else { 0 }
+  claim @game.paid_for
+    == if was.game.is_mistake(was.held, was.position()) {
+      was.game.paid_for + [Guess { beam: was.held, position: was.position() }]
+    } else {
+      was.game.paid_for
+    }
+
   claim @game.puzzle == was.game.puzzle and not @game.is_won
   claim if is_right { @is_laid_out() } else { @held == was.held and @positions == was.positions }
 
   position = @position()
   if @game.date(@held, position) {
     self = App.laid_out(@valley_number, @game, :dated(@held))
+  } else if position == @game.put_down_position() {
+    @notice = :only_put_down
   } else {
     @notice = :refused(@game.record().verdict(@beam().rings, position))
   }

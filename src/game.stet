@@ -1,13 +1,18 @@
 // The player's progress through one puzzle. This knows nothing about the screen.
 import ./puzzle { Puzzle }
-import ./record { Record }
+import ./record { Record, min_overlap }
 import ./rings { Position }
+
+// A date that she has tried for a beam.
+pub data Guess { beam: Size, position: Position }
 
 // The puzzle's first `dated` beams have been dated.
 pub type Game {
   pub readonly puzzle: Puzzle,
   pub readonly dated: Size = 0,
   pub readonly mistakes: Size = 0,
+  // The wrong dates that have cost her a mistake.
+  pub readonly paid_for: List<Guess> = [],
   pub readonly is_won: Bool = false,
 }
   claim @dated <= @puzzle.beams.size
@@ -16,6 +21,7 @@ pub type Game {
 pub fn Game.new(take puzzle: Puzzle) -> Game {
   claim result.puzzle == old puzzle
   claim result.dated == 0 and result.mistakes == 0 and not result.is_won
+  claim result.paid_for.is_empty()
 
   Game { puzzle }
 }
@@ -25,6 +31,11 @@ pub fn Game.record(self) -> read Record { @puzzle.records[@dated] }
 pub fn Game.is_dated(self, beam: Size) -> Bool { beam < @dated }
 
 pub fn Game.is_shed_empty(self) -> Bool { @dated == @puzzle.beams.size }
+
+// Where each undated beam lies until she moves it, which is as far back as it could be dated.
+pub fn Game.put_down_position(self) -> Position {
+  Position { bark_year: @record().first_year() + min_overlap - 1 }
+}
 
 // Returns whether the date was accepted. Too short an overlap is refused whether it's right or not,
 // so it isn't a mistake.
@@ -49,8 +60,11 @@ pub fn Game.date(edit self, beam: Size, position: Position) -> Bool {
       and @record().adds_to((old self).record(), @puzzle.beams[beam].rings, position)
   }
 
-  // A wrong date is one mistake if it overlaps enough, and nothing else is.
-  claim @mistakes == old @mistakes + if (old self).is_mistake(beam, position) { 1 } else { 0 }
+  // A mistake counts once, and is remembered for good. A try that's free isn't remembered.
+  spec is_mistake = (old self).is_mistake(beam, position)
+  claim @mistakes == old @mistakes + if is_mistake { 1 } else { 0 }
+  claim @paid_for
+    == if is_mistake { old @paid_for + [Guess { beam, position }] } else { old @paid_for }
 
   // She's never blamed for a true date, even one that she tries too early.
   claim if position == @puzzle.beams[beam].truth { @mistakes == old @mistakes }
@@ -70,7 +84,12 @@ pub fn Game.date(edit self, beam: Size, position: Position) -> Bool {
 
   if not @record().overlaps_enough(@puzzle.beams[beam].rings, position) { return false }
   if position != @puzzle.beams[beam].truth {
-    @mistakes += 1
+    guess = Guess { beam, position }
+    if position != @put_down_position() and not @paid_for.has(guess) {
+      @paid_for.push(guess)
+      @mistakes += 1
+    }
+
     return false
   }
 
@@ -78,10 +97,13 @@ pub fn Game.date(edit self, beam: Size, position: Position) -> Bool {
   true
 }
 
+// A wrong date that overlaps enough, isn't where the beam was put down and hasn't been paid for.
 pub spec fn Game.is_mistake(self, beam: Size, position: Position) -> Bool {
   beam < @puzzle.beams.size
     and position != @puzzle.beams[beam].truth
     and @record().overlaps_enough(@puzzle.beams[beam].rings, position)
+    and not (position.gap is none and position.bark_year == @record().first_year() + 19)
+    and not @paid_for.has(Guess { beam, position })
 }
 
 // Returns whether that's when the oldest barn was built. Nobody can know until the shed is empty.

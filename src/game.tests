@@ -35,9 +35,38 @@ test "the barn's first ring, or another beam's year, doesn't win" {
 
 test "mistakes add up without a limit, and outlast a right answer" {
   var game = Game.new(small_puzzle())
-  for _ in 0..300 { expect not game.date(1, Position { bark_year: 1989 }) }
+  for bark_year in 1990..2020 {
+    for gap in 1..=10 { expect not game.date(1, Position { bark_year, gap }) }
+  }
+
   expect game.date(0, mill().truth) and game.date(1, barn().truth) and game.mistakes == 300
   expect not game.name_year(1915) and game.name_year(1965) and game.mistakes == 301
+}
+
+test "a wrong date is refused however often it's tried, and costs one mistake" {
+  var game = Game.new(small_puzzle())
+  for _ in 0..300 { expect not game.date(1, Position { bark_year: 1990 }) }
+  expect game.mistakes == 1 and game.dated == 0
+}
+
+test "a date that had too little overlap still costs a mistake once it has enough" {
+  var game = Game.new(small_puzzle())
+  wrong = Position { bark_year: 1980 }
+  expect not game.date(1, wrong) and game.mistakes == 0
+  expect game.date(0, mill().truth)
+  expect not game.date(1, wrong) and game.mistakes == 1
+}
+
+test "a true date is accepted even where the beam was put down" {
+  beams = [mill(), samples.beam(:holt_barn, 1959, 1915)]
+  var game = Game.new(Puzzle.of(samples.living_tree(), beams) else panic("it's fair"))
+  expect game.date(0, mill().truth) and game.date(1, game.put_down_position())
+}
+
+test "the same wrong year for the barn counts each time" {
+  var game = Game.new(small_puzzle())
+  expect game.date(0, mill().truth) and game.date(1, barn().truth)
+  expect not game.name_year(1915) and not game.name_year(1915) and game.mistakes == 2
 }
 
 test "an invented puzzle can be played to the end" {

@@ -153,6 +153,10 @@ fn notice_line(app: App) {
       )
     }
     some(:refused(verdict)) => ui.label("✗ {refusal(verdict)}", style: colors.dry)
+    some(:only_put_down) => ui.label(
+      "✗ That's only where it was put down. Slide it along the record first.",
+      style: colors.dry,
+    )
   }
 }
 

@@ -53,10 +53,10 @@ test "a small terminal asks for more room, and q still quits" {
 }
 
 test "a wrong date is refused and counted, and the notice goes at the next move" {
-  screen = screen_after(enter)
+  screen = screen_after(right + enter)
   expect screen.contains("✗ The rings don't match here") and screen.contains("1 mistake ")
   expect screen.contains("record 1970–2026")
-  expect not screen_after(enter + each(right, down)).contains("✗")
+  expect not screen_after(each("", right) + enter + each(right, down)).contains("✗")
 }
 
 test "too short an overlap is refused, and isn't counted" {
@@ -142,7 +142,8 @@ test "a wrong year is a mistake, and the right one wins" {
 
 test "the praise for a win depends on the mistakes" {
   (mistakes, words) = each((0, "one mistake"), (1, "a plaque"), (3, "a plaque"), (4, "some tries"))
-  expect screen_after(enter.repeat(mistakes) + both_dated + "1965" + enter).contains(words)
+  wrong_dates = (right + enter).repeat(mistakes)
+  expect screen_after(wrong_dates + both_dated + "1965" + enter).contains(words)
 }
 
 test "n starts a new valley, but only after a win" {
@@ -152,13 +153,22 @@ test "n starts a new valley, but only after a win" {
   expect screen.contains("record 1937–2026") and screen.contains("0 mistakes")
 }
 
+test "a new valley forgets the wrong dates of the last" {
+  run_as_written()
+  var player = Player.new()
+  _ = player.press(right + enter + both_dated + "1965" + enter)
+  expect player.app.game.paid_for.size == 1
+  _ = player.press("n")
+  expect player.app.game.paid_for.is_empty()
+}
+
 test "the help fits the screen, and closing it dates nothing" {
   var player = Player.new()
-  page = player.press("?")
+  page = player.press(right + "?")
   expect page.words().list().join(" ").contains("20 shared rings")
   expect page.contains("further into the past.") and not page.contains("…")
   screen = player.press(each(enter, "?", "\x1b"))
-  expect screen.contains("bark 1989") and screen.contains("0 mistakes")
+  expect screen.contains("bark 1990") and screen.contains("0 mistakes")
 }
 
 test "q asks first once a beam is dated" {

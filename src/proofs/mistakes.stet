@@ -1,5 +1,4 @@
-// "A doubled Enter never costs me a mistake", proved of the workbench. The program never calls
-// this.
+// "A doubled Enter costs me nothing more", proved of the workbench. The program never calls this.
 part of app
 
 // Returns the count of mistakes after the first press, which may date the beam or not.
