@@ -1,26 +1,15 @@
 # Notes
 
 ## Open questions about the spec
-- **May the right beam read "no match" at its true year, until its missing ring is marked?** Taken
-  as yes. It happens in 65% of valleys, and "part of it matches" then shows a year too early, where
-  no mark helps. In valley 4, the Mill lintel scores 9 at 1939 and -6 at its true 1940. The verdict
-  could judge the newer rings alone instead. Refusing such puzzles would change most numbered
-  valleys.
-- **May a beam look right before its turn?** Taken as yes. In 17% of valleys, one partly matches by
-  luck. Refusing such puzzles would change those numbered valleys.
-- **Which "other positions" does a true match have to outscore, and when?** Taken as every year of
-  the record for the bark ring, each with no missing ring and with one marked between any two rings.
-  It's judged on the record as it stands when that beam can be dated. Ties don't count as wins.
-- **Does every beam lengthen the record?** The first sentence says so, so the beams form one chain,
-  and just one beam in the shed can be dated at a time. Finding it is part of the puzzle.
-- **When was a barn built?** Taken as the year of its beam's bark ring, when the tree was felled.
+None.
 
 ## Rules that must always hold
 1. Each ring belongs to exactly one year, and a missing ring shifts all the earlier ones by one.
 2. A dry year leaves a narrow ring, or none, in every tree.
 3. I'm never stuck: there's always a chain of overlapping beams back to the barn.
 4. The score never misleads me about a beam that I can date: its true match outscores every other
-   position.
+   position. That's every year of the record as it then stands, each with no mark and with one
+   between any two rings. A tie isn't a win.
 5. A wrong date never gets into my record, however often I try it, and a right one with enough
    overlap is never refused.
 6. Each beam that I date lengthens the record, and changes no year that I already had.
@@ -32,6 +21,7 @@
 
 ## Other rules
 - The present is 2026, and the living tree has 90 rings.
+- The beams form one chain, so just one in the shed can be dated at a time.
 - Three beams lack one ring each, and the first to be dated never does. The missing year is always
   a dry one that's already on the record, with at least ten shared rings on each side.
 - A beam can have one mark at most. Marking another year moves it, and it slides with the beam.
@@ -41,6 +31,7 @@
 - A score of 15 is "a strong match", and one of 2 is "part of it matches". Every true match is
   strong. A beam that lacks a ring isn't strong at or just before its true year until it's marked,
   and partly matches at one of the two. The other can read "no match", and the rules page says so.
+- A beam may partly match by luck before its turn. No puzzle is refused for that.
 - A refusal gives away no more than the score. If the overlap is enough, it suggests zooming in,
   since only the mark may be wrong. But where the beam was put down, it says to slide it first.
 - No two beams come from the same place. The shed lists them by name, which gives no hint of their

@@ -27,7 +27,8 @@ record. A marked year has no ring, so it doesn't count. A barn was built in the 
 bark ring.
 
 A wrong date costs one mistake, however often you try it. It's free while it has too little overlap,
-or while the beam lies as the game puts it down. Each wrong year for the barn costs one too.
+or while the beam lies as the game puts it down: unmarked, with its bark ring on the record's
+twentieth year. Each wrong year for the barn costs one too.
 
 ## What's proved
 Of the rings and the valley:
@@ -46,9 +47,9 @@ Of the game:
   another.
 - Each dated beam takes the record back to its own first ring, and changes no year that was there.
 - The game is won only once every beam is dated, and then by just the earliest barn's year.
-- A wrong date costs a mistake the first time that it's tried with 20 rings on the record, unless the
-  beam then lies as it was put down. It never costs another in that valley. A wrong year for the barn
-  costs one each time, and no other move does.
+- A wrong date is free while it has fewer than 20 rings on the record, or lies as it was put down.
+  The first other try of it costs a mistake, and no later one in that valley does. A wrong year for
+  the barn costs one each time, and no other move does.
 - Dating twice in a row never costs more than dating once, whether or not the first is accepted.
 - The shed's list has every beam once. While any is undated, the one in hand is, and its bark ring
   is on the record.
@@ -64,7 +65,8 @@ These are checked before a puzzle is offered, and the proof is that no other kin
   or the one before, and isn't strong at either until it's marked.
 
 So the words beside the score are only hints. A near miss can be strong too, and the true year can
-read "no match" while the mark is wrong. A beam's scores before its turn aren't checked at all.
+read "no match" while the mark is wrong. A beam's scores before its turn aren't checked at all, so
+it may read "part of it matches" by luck, at a year that's wrong.
 
 ## What's only tested
 - That a valley's number soon leads to a puzzle that passes the check, and always to the same one.
