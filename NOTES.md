@@ -18,6 +18,13 @@ None.
    has no ring, so it doesn't count.
 9. I pay for a wrong date exactly once, and never while it has too little overlap or lies as it was
    put down.
+10. At master level, nothing shows a date's score, words or clashes unless I've spent an opinion on
+    that date since the record last grew. I never get more than five.
+11. A stray never enters my record or reads "a strong match", and nothing labels it before the last
+    screen.
+12. I can always finish a master valley, even with no opinions left.
+
+The rules on dry years, tool marks and true matches, here and below, speak of the valley's own beams.
 
 ## Other rules
 - The present is 2026, and the living tree has 90 rings.
@@ -25,7 +32,7 @@ None.
 - Three beams lack one ring each, and the first to be dated never does. The missing year is always
   a dry one that's already on the record, with at least ten shared rings on each side.
 - A beam can have one mark at most. Marking another year moves it, and it slides with the beam.
-- Picking a beam zooms out. Once every beam is dated, ? no longer shows the rules.
+- Picking a beam zooms out. On the last screen, ? no longer shows the rules.
 - A beam's bark ring can't be slid off either end of the record.
 - Where a beam overlaps the record, the record keeps its own widths. They aren't averaged.
 - A score of 15 is "a strong match", and one of 2 is "part of it matches". Every true match is
@@ -33,7 +40,8 @@ None.
   and partly matches at one of the two. The other can read "no match", and the rules page says so.
 - A beam may partly match by luck before its turn. No puzzle is refused for that.
 - A refusal gives away no more than the score. If the overlap is enough, it suggests zooming in,
-  since only the mark may be wrong. But where the beam was put down, it says to slide it first.
+  since only the mark may be wrong. At master level it says only "That isn't its date.", even after
+  an opinion. But where the beam was put down, it says to slide it first at either level.
 - No two beams come from the same place. The shed lists them by name, which gives no hint of their
   order.
 - Beams felled from 1900 are mill-sawn, those from 1810 pit-sawn, and older ones axe-hewn.
@@ -43,4 +51,22 @@ None.
   the usual refusal, and is free whatever came between. A free try doesn't use up its one mistake,
   and a new valley starts afresh. There's no limit on mistakes.
 - Nothing is saved, so q asks first if a beam is dated and the game isn't won. After a win, n starts
-  a random valley.
+  a random valley at the same level, and l one at the other. Neither opens the rules.
+
+## Other rules at master level
+- The score line reads "?" and "judge it by eye", or "too little overlap to tell". The zoom has no
+  = or ✗. The lines on narrow rings stay.
+- An opinion is for one date. It shows again, free, whenever the beam is back there, and s spends
+  nothing there. When the record grows, every opinion lapses, and none is given back.
+- With too little overlap, s spends and reveals nothing, and gives Enter's refusal, even if no
+  opinions are left. Asking is never a mistake. The winning screen counts the opinions that were
+  spent, even if that's 0. In ordinary play, s does nothing.
+- Two of the ten beams are strays. Each has 52 to 100 rings, and any tool marks. Every date for one
+  is wrong, and is refused and charged as usual. The last screen comes once the valley's own eight
+  are dated, and names the strays in order of name.
+- Barn beams keep their names, and are never strays. The other seven names, which include the Forge
+  joist and the School sill, are shuffled.
+- At its true date, each of the valley's own beams has at least three narrow rings on narrow years
+  of the record that it's dated against. A missing ring isn't one of them.
+- Master valley N has ordinary valley N's living tree and beams if they pass that check, and
+  otherwise others. A number always gives the same master valley, within about a second.
