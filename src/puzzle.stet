@@ -2,6 +2,12 @@
 import ./record { Record }
 import ./rings { Position, Width, Year }
 
+// The master level is played by eye, without the score.
+pub type Level = ordinary | master
+
+// How many of a beam's narrow rings have to fall on narrow years, for it to be dated by eye.
+const min_lined_up = 3
+
 // Where a beam came from.
 pub table Source | title: Str           | is_barn: Bool {
   bridge         | "Bridge pile"        | false
@@ -33,7 +39,11 @@ pub fn Beam.tool_marks(self) -> ToolMarks {
 
 // The beams are in the order that they can be dated, and `records[n]` is the record once the first
 // n have been.
-pub type Puzzle { pub readonly beams: List<Beam>, pub readonly records: List<Record> }
+pub type Puzzle {
+  pub readonly level: Level,
+  pub readonly beams: List<Beam>,
+  pub readonly records: List<Record>,
+}
   claim @beams.size > 0 and @records.size == @beams.size + 1
 
   // There's a chain of overlapping beams, each with a true match that outscores the other
@@ -42,6 +52,11 @@ pub type Puzzle { pub readonly beams: List<Beam>, pub readonly records: List<Rec
 
   // The words beside the score lead to each of those matches.
   claim every n in 0..@beams.size { words_lead_to(@beams[n], @records[n]) }
+
+  // At master level, so do the narrow rings.
+  claim every n in 0..@beams.size {
+    @level is :ordinary or @records[n].narrow_pairs(@beams[n].rings, @beams[n].truth) >= 3
+  }
 
   // No beam overlaps enough before its turn, so those are the only records that it's dated on.
   claim every n in 0..@beams.size {
@@ -84,8 +99,10 @@ pub spec fn words_lead_to(beam: Beam, record: Record) -> Bool {
     and (newer_part == :promising or older_part == :promising)
 }
 
-pub fn Puzzle.of(living_tree: Record, beams: [Beam]) -> Puzzle? {
-  claim if result is some(puzzle) { puzzle.beams == beams and puzzle.records[0] == living_tree }
+pub fn Puzzle.of(living_tree: Record, beams: [Beam], level: Level = :ordinary) -> Puzzle? {
+  claim if result is some(puzzle) {
+    puzzle.beams == beams and puzzle.records[0] == living_tree and puzzle.level == level
+  }
 
   barn = try beams.last()
   if not barn.source.is_barn { return none }
@@ -95,10 +112,14 @@ pub fn Puzzle.of(living_tree: Record, beams: [Beam]) -> Puzzle? {
   for n, beam in beams {
     if beams[..n].any(earlier => earlier.source == beam.source) { return none }
     if records[..n].any(earlier => earlier.overlaps_enough(beam.rings, beam.truth)) { return none }
+    if level is :master and records[n].lined_up(beam.rings, beam.truth) < min_lined_up {
+      return none
+    }
+
     records.push(try link(records[n], beam))
   }
 
-  Puzzle { beams, records }
+  Puzzle { level, beams, records }
 }
 
 // Returns the record once the beam is dated, if it's a fair next link.

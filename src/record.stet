@@ -1,5 +1,5 @@
 // The valley's record of ring widths, and how well a beam matches it.
-import ./rings { Position, Width, Year, present }
+import ./rings { Position, Width, Year, is_narrow, present }
 
 // Two trees never grow quite alike, so rings agree if their widths are this close.
 pub const tolerance = 3
@@ -133,6 +133,33 @@ pub spec fn Record.defined_verdict(self, beam: [Width], position: Position) -> V
   if @shared_rings(beam, position) < 20 { return :too_short }
   points = @defined_score(beam, position)
   if points < 2 { :poor } else if points < 15 { :promising } else { :strong }
+}
+
+// How many of the beam's narrow rings fall on narrow years, which is what the eye goes by.
+pub fn Record.lined_up(self, beam: [Width], position: Position) -> Int {
+  claim result == @narrow_pairs(beam, position)
+
+  var pairs = 0
+  for ring, width in beam {
+    if is_narrow(width) and @width_in(position.year_of(ring)) is some(known) and is_narrow(known) {
+      pairs += 1
+    }
+  }
+
+  pairs
+}
+
+pub spec fn Record.narrow_pairs(self, beam: [Width], position: Position) -> Int {
+  @narrow_pairs_among(beam, position, beam.size)
+}
+
+// The same for its outermost `count` rings.
+spec fn Record.narrow_pairs_among(self, beam: [Width], position: Position, count: Int) -> Int {
+  if not 0 < count <= beam.size { return 0 }
+  ring = count - 1
+  age = present - position.year_of(ring)
+  is_pair = age < @widths.size and @widths[age] <= 4 and beam[ring] <= 4
+  @narrow_pairs_among(beam, position, ring) + if is_pair { 1 } else { 0 }
 }
 
 pub spec fn Record.outscores_all(self, beam: [Width], position: Position) -> Bool {

@@ -74,3 +74,9 @@ test "a verdict follows the score, once there's enough overlap" {
   expect record.verdict(beam_scoring(1), at) == :poor
   expect record.verdict(List.filled(each(19, 30), 10), Position { bark_year: 2005 }) == :too_short
 }
+
+test "a narrow ring lines up only on a narrow year, and a missing ring doesn't" {
+  record = Record.of_living_tree([4, 5, 1, 2, 20, 3])
+  expect record.lined_up([4, 4, 5, 1, 2, 3, 3], Position { bark_year: 2026 }) == 3
+  expect record.lined_up([4, 4, 1, 20, 3], Position { bark_year: 2026, gap: 2 }) == 3
+}

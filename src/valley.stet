@@ -2,7 +2,7 @@
 part proofs/valley
 
 import random { Rng }
-import ./puzzle { Beam, Puzzle, Source, is_link }
+import ./puzzle { Beam, Level, Puzzle, Source, is_link }
 import ./record { Record, min_overlap }
 import ./rings { Position, Width, Year, is_narrow, max_narrow_width, max_width, present }
 
@@ -38,7 +38,7 @@ type Valley { weather: List<Weather> }
 pub fn random_number() -> Int { 1 + Random.below(99_999) }
 
 // The same number always gives the same puzzle.
-pub fn puzzle_for(number: Int) -> Puzzle {
+pub fn puzzle_for(number: Int, level: Level = :ordinary) -> Puzzle {
   claim any valley: Valley { valley.grew_all(result) }
 
   // What she sees of that: a year that's narrow on the record, at any stage, is narrow or missing
@@ -47,18 +47,19 @@ pub fn puzzle_for(number: Int) -> Puzzle {
     every beam in result.beams { has_the_same_dry_years(beam, record) }
   }
 
-  claim is_well_cut(result)
+  claim is_well_cut(result) and result.level == level
 
-  invent(number).1
+  invent(number, level).1
 }
 
-fn invent(number: Int) -> (Valley, Puzzle) {
-  claim result.0.grew_all(result.1) and is_well_cut(result.1)
+// Both levels see the same proposals, so they share a valley unless it's unfair by eye.
+fn invent(number: Int, level: Level = :ordinary) -> (Valley, Puzzle) {
+  claim result.0.grew_all(result.1) and is_well_cut(result.1) and result.1.level == level
 
   var rng = random.new(number)
   loop {
     valley = Valley.new(edit rng)
-    if valley.propose(edit rng) is some(puzzle) { return (valley, puzzle) }
+    if valley.propose(edit rng, level) is some(puzzle) { return (valley, puzzle) }
   }
 }
 
@@ -104,8 +105,11 @@ fn Valley.grow(self, edit rng: Rng, first_year: Int, bark_year: Int, missing: In
   widths
 }
 
-fn Valley.propose(self, edit rng: Rng) -> Puzzle? {
-  claim if result is some(puzzle) { @grew_all(puzzle) and is_well_cut(puzzle) }
+// What it draws from `rng` mustn't depend on the level.
+fn Valley.propose(self, edit rng: Rng, level: Level) -> Puzzle? {
+  claim if result is some(puzzle) {
+    @grew_all(puzzle) and is_well_cut(puzzle) and puzzle.level == level
+  }
 
   living_tree = Record.of_living_tree(@grow(edit rng, present - living_rings + 1, present, none))
 
@@ -149,7 +153,7 @@ fn Valley.propose(self, edit rng: Rng) -> Puzzle? {
     max_shared = min(most_shared, added + min_overlap - 1)
   }
 
-  puzzle = try Puzzle.of(living_tree, beams)
+  puzzle = try Puzzle.of(living_tree, beams, level)
   proof the_record_tells_the_weather(self, puzzle, puzzle.beams.size)
   puzzle
 }

@@ -88,3 +88,38 @@ test "a plain search for the top score finds each true match, and no tie" {
     expect winners == [beam.truth]
   }
 }
+
+// How many narrow rings each beam lines up, at its true date.
+fn lined_up(puzzle: Puzzle) -> List<Int> {
+  List.filled_by(8, n => puzzle.records[n].lined_up(puzzle.beams[n].rings, puzzle.beams[n].truth))
+}
+
+fn has_the_same_rings(one: Puzzle, other: Puzzle) -> Bool {
+  one.records == other.records
+    and one.beams.map(beam => (beam.rings, beam.truth))
+      == other.beams.map(beam => (beam.rings, beam.truth))
+}
+
+test "a master valley has the ordinary one's rings, even if three narrow rings only just line up" {
+  number = each(1, 3, 5, 23)
+  master = puzzle_for(number, :master)
+  expect has_the_same_rings(master, puzzle_for(number))
+  if number is 5 | 23 { expect lined_up(master).count(pairs => pairs == 3) == 2 }
+}
+
+test "a master valley has other rings if an ordinary beam lines up fewer than three" {
+  (number, source, pairs) = each((2, Source.mill, 2), (4, Source.chapel, 1))
+  ordinary = puzzle_for(number)
+  n = ordinary.beams.find_where(beam => beam.source == source) else panic("it has that beam")
+  expect lined_up(ordinary)[n] == pairs
+
+  master = puzzle_for(number, :master)
+  expect master.records[0] != ordinary.records[0] and lined_up(master).all(count => count >= 3)
+}
+
+test "any master valley has the ordinary one's rings just if those are fair by eye" (number: Int) {
+  set_time_limit(120s)
+  ordinary = puzzle_for(number)
+  expect has_the_same_rings(puzzle_for(number, :master), ordinary)
+    == lined_up(ordinary).all(pairs => pairs >= 3)
+}
