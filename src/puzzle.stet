@@ -13,10 +13,12 @@ pub table Source | title: Str           | is_barn: Bool {
   bridge         | "Bridge pile"        | false
   chapel         | "Chapel rafter"      | false
   crag_barn      | "Crag Barn cruck"    | true
+  forge          | "Forge joist"        | false
   granary        | "Granary post"       | false
   holt_barn      | "Holt Barn tie beam" | true
   inn            | "Inn mantel"         | false
   mill           | "Mill lintel"        | false
+  school         | "School sill"        | false
   tithe_barn     | "Tithe Barn purlin"  | true
 }
 

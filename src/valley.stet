@@ -7,6 +7,20 @@ import ./record { Record, min_overlap }
 import ./rings { Position, Width, Year, is_narrow, max_narrow_width, max_width, present }
 
 const living_rings = 90
+const chain_size = 8
+
+// The names of an ordinary valley's beams. Changing their order would change every valley.
+
+const ordinary_sources: [Source; chain_size] = [
+  :bridge,
+  :chapel,
+  :crag_barn,
+  :granary,
+  :holt_barn,
+  :inn,
+  :mill,
+  :tithe_barn,
+]
 
 // How many years a beam shares with the record, and how many it adds.
 const least_shared = 28
@@ -15,7 +29,7 @@ const least_added = 24
 const most_added = 44
 
 // The record can't grow longer than this.
-pub const max_years = living_rings + Source.all.size * most_added
+pub const max_years = living_rings + chain_size * most_added
 
 const beams_missing_a_ring = 3
 
@@ -52,15 +66,41 @@ pub fn puzzle_for(number: Int, level: Level = :ordinary) -> Puzzle {
   invent(number, level).1
 }
 
-// Both levels see the same proposals, so they share a valley unless it's unfair by eye.
 fn invent(number: Int, level: Level = :ordinary) -> (Valley, Puzzle) {
   claim result.0.grew_all(result.1) and is_well_cut(result.1) and result.1.level == level
 
   var rng = random.new(number)
+  if level is :ordinary { return first_fair_valley(edit rng, ordinary_sources, level) }
+
+  // All that this level adds is drawn from a stream of its own. So both levels see the same
+  // proposals, and share a valley unless it's unfair by eye.
+  var master_rng = random.stream(number, 1)
+  sources = shuffled_names(edit master_rng)
+  first_fair_valley(edit rng, sources, level)
+}
+
+fn first_fair_valley(
+  edit rng: Rng,
+  sources: [Source; chain_size],
+  level: Level,
+) -> (Valley, Puzzle) {
+  claim result.0.grew_all(result.1) and is_well_cut(result.1) and result.1.level == level
+
   loop {
     valley = Valley.new(edit rng)
-    if valley.propose(edit rng, level) is some(puzzle) { return (valley, puzzle) }
+    if valley.propose(edit rng, sources, level) is some(puzzle) { return (valley, puzzle) }
   }
+}
+
+// The barns keep their places among the sources, and the other places get any of the other names.
+fn shuffled_names(edit rng: Rng) -> [Source; chain_size] {
+  var names = Source.all.filter(source => not source.is_barn), sources = ordinary_sources
+  rng.shuffle(edit names)
+  for edit source in sources {
+    if not source.is_barn { source = names.pop() else panic("there are names to spare") }
+  }
+
+  sources
 }
 
 fn Valley.new(edit rng: Rng) -> Valley {
@@ -105,8 +145,8 @@ fn Valley.grow(self, edit rng: Rng, first_year: Int, bark_year: Int, missing: In
   widths
 }
 
-// What it draws from `rng` mustn't depend on the level.
-fn Valley.propose(self, edit rng: Rng, level: Level) -> Puzzle? {
+// What it draws from `rng` mustn't depend on the level, or on any name but a barn's.
+fn Valley.propose(self, edit rng: Rng, sources: [Source; chain_size], level: Level) -> Puzzle? {
   claim if result is some(puzzle) {
     @grew_all(puzzle) and is_well_cut(puzzle) and puzzle.level == level
   }
@@ -114,11 +154,11 @@ fn Valley.propose(self, edit rng: Rng, level: Level) -> Puzzle? {
   living_tree = Record.of_living_tree(@grow(edit rng, present - living_rings + 1, present, none))
 
   // The first beam is always whole, so that the player meets one difficulty at a time.
-  var lacks_ring = List.filled_by(Source.all.size, n => 1 <= n <= beams_missing_a_ring)
+  var lacks_ring = List.filled_by(chain_size, n => 1 <= n <= beams_missing_a_ring)
   rng.shuffle(edit lacks_ring[1..])
 
   var beams = List<Beam>(), record = living_tree, max_shared = most_shared
-  for n, source in chain_of_sources(edit rng) {
+  for n, source in chain_of_sources(edit rng, sources) {
     invariant every beam in beams { @grew(beam) }
     invariant record.first_year() == start_after(living_tree, beams, beams.size)
     invariant every k in 0..beams.size {
@@ -159,16 +199,16 @@ fn Valley.propose(self, edit rng: Rng, level: Level) -> Puzzle? {
 }
 
 // Returns the sources in a random order that ends at a barn.
-fn chain_of_sources(edit rng: Rng) -> List<Source> {
-  claim result.size == Source.all.size
+fn chain_of_sources(edit rng: Rng, sources: [Source; chain_size]) -> List<Source> {
+  claim result.size == chain_size
 
-  var sources = List.filled_by(Source.all.size, n => Source.all[n])
+  var chain = List.filled_by(chain_size, n => sources[n])
   loop {
-    rng.shuffle(edit sources)
-    if sources[sources.size - 1].is_barn { break }
+    rng.shuffle(edit chain)
+    if chain[chain.size - 1].is_barn { break }
   }
 
-  sources
+  chain
 }
 
 fn Valley.pick_dry_year(self, edit rng: Rng, first: Int, last: Int) -> Int? {

@@ -123,3 +123,19 @@ test "any master valley has the ordinary one's rings just if those are fair by e
   expect has_the_same_rings(puzzle_for(number, :master), ordinary)
     == lined_up(ordinary).all(pairs => pairs >= 3)
 }
+
+test "an ordinary valley's beams have the names that they've always had" {
+  expect puzzle_for(1).beams.map(beam => beam.source)
+    == [:holt_barn, :inn, :mill, :granary, :chapel, :crag_barn, :bridge, :tithe_barn]
+}
+
+test "at master level the barns keep their names, and the other seven are shuffled" {
+  number = each(1, 3, 5, 23)
+  ordinary = puzzle_for(number).beams.map(beam => beam.source)
+  master = puzzle_for(number, :master).beams.map(beam => beam.source)
+  for n, source in master {
+    if source.is_barn or ordinary[n].is_barn { expect source == ordinary[n] }
+  }
+
+  expect master != ordinary
+}
