@@ -1,4 +1,5 @@
-// A puzzle that's fit to offer. `Puzzle.of` is the only way to make one, and it refuses the rest.
+// A puzzle that's fit to offer. `Puzzle.of` is the only way to make one, and `with_strays` the only
+// way to add to it. They refuse the rest.
 import ./record { Record }
 import ./rings { Position, Width, Year }
 
@@ -7,6 +8,9 @@ pub type Level = ordinary | master
 
 // How many of a beam's narrow rings have to fall on narrow years, for it to be dated by eye.
 const min_lined_up = 3
+
+const min_stray_rings = 52
+const max_stray_rings = 100
 
 // Where a beam came from.
 pub table Source | title: Str           | is_barn: Bool {
@@ -45,6 +49,8 @@ pub type Puzzle {
   pub readonly level: Level,
   pub readonly beams: List<Beam>,
   pub readonly records: List<Record>,
+  // These grew in another valley. A stray's `truth` is its date there, and means nothing here.
+  pub readonly strays: List<Beam> = [],
 }
   claim @beams.size > 0 and @records.size == @beams.size + 1
 
@@ -76,6 +82,19 @@ pub type Puzzle {
   claim @beams[@beams.size - 1].source.is_barn
   claim every beam in @beams {
     beam.truth.bark_year >= @beams[@beams.size - 1].truth.bark_year
+  }
+
+  // Only the master level has strays. They pass for the valley's own, and have names of their own.
+  claim @level is :master or @strays.is_empty()
+  claim every stray in @strays { 52 <= stray.rings.size <= 100 and not stray.source.is_barn }
+  claim every n in 0..@strays.size {
+    (every beam in @beams { beam.source != @strays[n].source })
+      and every earlier in 0..n { @strays[earlier].source != @strays[n].source }
+  }
+
+  // A stray is never a strong match, at any stage.
+  claim every stray in @strays {
+    every record in @records { record.is_nowhere_strong(stray.rings) }
   }
 
 pub spec fn is_link(before: Record, beam: Beam, after: Record) -> Bool {
@@ -122,6 +141,29 @@ pub fn Puzzle.of(living_tree: Record, beams: [Beam], level: Level = :ordinary) -
   }
 
   Puzzle { level, beams, records }
+}
+
+// Returns the same puzzle with these strays in its shed, if they're fair.
+pub fn Puzzle.with_strays(self, strays: [Beam]) -> Puzzle? {
+  require @level is :master
+  claim if result is some(puzzle) {
+    puzzle.strays == strays
+      and puzzle.beams == @beams
+      and puzzle.records == @records
+      and puzzle.level == @level
+  }
+
+  for n, stray in strays {
+    if stray.source.is_barn or not min_stray_rings <= stray.rings.size <= max_stray_rings {
+      return none
+    }
+
+    if @beams.any(beam => beam.source == stray.source) { return none }
+    if strays[..n].any(earlier => earlier.source == stray.source) { return none }
+    if @records.any(record => record.has_strong_match(stray.rings)) { return none }
+  }
+
+  Puzzle { ..self, strays }
 }
 
 // Returns the record once the beam is dated, if it's a fair next link.

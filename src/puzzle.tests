@@ -1,4 +1,5 @@
-import ./samples { barn, beam, living_tree, mill, small_puzzle, widths }
+import ./samples { barn, beam, living_tree, mill, small_puzzle, stray, widths }
+import ./valley
 
 fn is_offered(beams: [Beam]) -> Bool { Puzzle.of(living_tree(), beams) is not none }
 
@@ -83,4 +84,42 @@ test "a beam that shows no sign of a match before its missing ring is marked isn
 test "the tool marks change in 1810 and 1900" {
   marks = [1809, 1810, 1899, 1900].map(year => beam(:inn, year, 1780).tool_marks())
   expect marks == [:axe_hewn, :pit_sawn, :pit_sawn, :mill_sawn]
+}
+
+// Master valley 1, with the names of an ordinary valley's beams and no strays yet.
+fn master_chain() -> Puzzle {
+  ordinary = valley.puzzle_for(1)
+  Puzzle.of(ordinary.records[0], ordinary.beams, :master) else panic("it's fair by eye")
+}
+
+test "a stray has 52 to 100 rings" {
+  puzzle = master_chain()
+  taken = [51, 52, 100, 101].map(rings => puzzle.with_strays([stray(:forge, rings)]) is not none)
+  expect taken == [false, true, true, false]
+}
+
+test "a stray has a name of its own" {
+  puzzle = master_chain()
+  expect puzzle.with_strays([stray(:forge), stray(:school)]) is not none
+  expect puzzle.with_strays([stray(:forge), stray(each(:forge, :inn))]) is none
+}
+
+test "a stray isn't a barn's beam, even if the valley has no barn of that name" {
+  first = valley.puzzle_for(1)
+  beams = [Beam { ..first.beams[0], source: :forge }] + first.beams[1..]
+  puzzle = Puzzle.of(first.records[0], beams, :master) else panic("it's fair by eye")
+  expect puzzle.with_strays([stray(:school)]) is not none
+  expect puzzle.with_strays([stray(:holt_barn)]) is none
+}
+
+test "a stray that's strong only with a mark, or only on the last record, isn't offered" {
+  puzzle = master_chain()
+  record = puzzle.records[8].widths
+
+  // Its outer rings are the record's oldest, with or without one missing.
+  old_end = record.last_items(24)
+  padding = List.filled(40, Width(32))
+  rings = each(old_end + padding, old_end[..10] + old_end[11..] + padding)
+  expect not puzzle.records[7].has_strong_match(rings)
+  expect puzzle.with_strays([Beam { ..stray(:forge), rings }]) is none
 }

@@ -197,6 +197,40 @@ pub fn Record.is_best_match(self, beam: [Width], position: Position) -> Bool {
   true
 }
 
+// No year or mark of the beam is a strong match.
+pub spec fn Record.is_nowhere_strong(self, beam: [Width]) -> Bool {
+  every position: Position { not @is_strong_at(beam, position) }
+}
+
+spec fn Record.is_strong_at(self, beam: [Width], position: Position) -> Bool {
+  position.bark_year > present - @widths.size
+    and (position.gap is none or (position.gap is some(gap) and 0 < gap < beam.size))
+    and @defined_verdict(beam, position) == :strong
+}
+
+pub fn Record.has_strong_match(self, beam: [Width]) -> Bool {
+  claim result or @is_nowhere_strong(beam)
+
+  for bark_year in @first_year()..present + 1 {
+    invariant every other: Position {
+      if other.bark_year < bark_year { not @is_strong_at(beam, other) }
+    }
+
+    for gap in 0..max(beam.size, 1) {
+      invariant every other: Position {
+        if other.bark_year == bark_year and (other.gap else 0) < gap {
+          not @is_strong_at(beam, other)
+        }
+      }
+
+      position = Position { bark_year, gap: if gap == 0 { none } else { gap } }
+      if @verdict(beam, position) is :strong { return true }
+    }
+  }
+
+  false
+}
+
 // Returns the record with the beam's rings added for the years before it began. It goes back as far
 // as the beam has a ring for every year.
 pub fn Record.extended(self, beam: [Width], position: Position) -> Record {

@@ -34,3 +34,8 @@ pub fn barn() -> Beam { beam(:holt_barn, 1965, 1915) }
 pub fn small_puzzle() -> Puzzle {
   Puzzle.of(living_tree(), [mill(), barn()]) else panic("the sample is fair")
 }
+
+// This grew in other weather. In its own valley, it was felled in 2000.
+pub fn stray(source: Source, ring_count: Size = 60) -> Beam {
+  Beam { source, rings: widths(ring_count, 1), truth: Position { bark_year: 2000 } }
+}

@@ -62,12 +62,14 @@ pub fn puzzle_for(number: Int, level: Level = :ordinary) -> Puzzle {
   }
 
   claim is_well_cut(result) and result.level == level
+  claim result.strays.size == if level is :master { 2 } else { 0 }
 
   invent(number, level).1
 }
 
 fn invent(number: Int, level: Level = :ordinary) -> (Valley, Puzzle) {
   claim result.0.grew_all(result.1) and is_well_cut(result.1) and result.1.level == level
+  claim result.1.strays.size == if level is :master { 2 } else { 0 }
 
   var rng = random.new(number)
   if level is :ordinary { return first_fair_valley(edit rng, ordinary_sources, level) }
@@ -76,7 +78,24 @@ fn invent(number: Int, level: Level = :ordinary) -> (Valley, Puzzle) {
   // proposals, and share a valley unless it's unfair by eye.
   var master_rng = random.stream(number, 1)
   sources = shuffled_names(edit master_rng)
-  first_fair_valley(edit rng, sources, level)
+  (valley, puzzle) = first_fair_valley(edit rng, sources, level)
+  [first, second] =
+    Source.all.filter(source => not sources.has(source)) else panic("two names are left")
+  loop {
+    strays = propose_strays(edit master_rng, [first, second])
+    if puzzle.with_strays(strays) is some(with_strays) { return (valley, with_strays) }
+  }
+}
+
+// Strays are real beams from another master valley, so that their sizes, dry years and tool marks
+// are as likely as those of any beam that isn't a barn's.
+fn propose_strays(edit rng: Rng, names: [Source]) -> List<Beam> {
+  claim result.size == names.size
+
+  (_, other) = first_fair_valley(edit rng, ordinary_sources, :master)
+  var beams = other.beams.filter(beam => not beam.source.is_barn)
+  rng.shuffle(edit beams)
+  List.filled_by(names.size, n => Beam { ..beams[n], source: names[n] })
 }
 
 fn first_fair_valley(

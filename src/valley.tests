@@ -139,3 +139,26 @@ test "at master level the barns keep their names, and the other seven are shuffl
 
   expect master != ordinary
 }
+
+test "the same number gives the same master valley, which has two strays" {
+  number = each(2, 0, -1, Int.max_value(), Int.min_value())
+  puzzle = puzzle_for(number, :master)
+  expect puzzle == puzzle_for(number, :master)
+  expect puzzle.beams.size == 8 and puzzle.strays.size == 2
+}
+
+test "any name but a barn's can be left for a stray" {
+  var rng = random.new(1)
+  left = List
+    .filled_by(30, _ => shuffled_names(edit rng))
+    .flat_map(sources => Source.all.filter(source => not sources.has(source)))
+  expect left.size == 60 and not left.any(source => source.is_barn)
+  expect Set.of(left.map(source => source.name)).size == 7
+}
+
+test "strays have all the tool marks, and dry years like any beam's" {
+  set_time_limit(120s)
+  strays = [1, 2, 3, 4].flat_map(number => puzzle_for(number, :master).strays)
+  expect Set.of(strays.map(stray => stray.tool_marks().name)).size == 3
+  expect strays.all(stray => stray.rings.count(width => is_narrow(width)) >= 3)
+}
