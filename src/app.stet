@@ -35,7 +35,7 @@ pub type App {
   claim @positions.size == @game.puzzle.beams.size and @held < @positions.size
 
   // While any beam is undated, the one in hand is.
-  claim @game.is_shed_empty() or not @game.is_dated(@held)
+  claim @game.is_chain_dated() or not @game.is_dated(@held)
 
   // Every beam lies on the record, and a mark or the lens is always between two of its rings.
   claim every n in 0..@positions.size {
@@ -123,7 +123,7 @@ pub spec fn App.is_laid_out(self) -> Bool {
 
 // Picks up the undated beam that's `step` further down the shed, going around at the ends.
 pub fn App.pick(edit self, step: Int) {
-  require not @game.is_shed_empty()
+  require not @game.is_chain_dated()
   claim @game == old @game and @positions == old @positions
 
   choices = undated(@game)
@@ -187,7 +187,7 @@ pub fn App.toggle_mark(edit self) {
 
 // Dates the beam in hand to where it lies.
 pub fn App.date(edit self) {
-  require not @game.is_shed_empty()
+  require not @game.is_chain_dated()
 
   // It's the beam in hand that's judged, at the position on the screen.
   spec was = old self
@@ -236,7 +236,7 @@ pub fn App.erase_digit(edit self) {
 
 // A year that's only partly typed isn't an answer yet.
 pub fn App.name_year(edit self) {
-  require @game.is_shed_empty() and not @game.is_won
+  require @game.is_chain_dated() and not @game.is_won
 
   spec typed = old @typed_year
   claim @game.is_won == (typed.size >= 4 and typed.to_int() == @game.puzzle.barn_year())

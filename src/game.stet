@@ -30,7 +30,7 @@ pub fn Game.record(self) -> read Record { @puzzle.records[@dated] }
 
 pub fn Game.is_dated(self, beam: Size) -> Bool { beam < @dated }
 
-pub fn Game.is_shed_empty(self) -> Bool { @dated == @puzzle.beams.size }
+pub fn Game.is_chain_dated(self) -> Bool { @dated == @puzzle.beams.size }
 
 // Where each undated beam lies until she moves it, which is as far back as it could be dated.
 pub fn Game.put_down_position(self) -> Position {
@@ -106,9 +106,9 @@ pub spec fn Game.is_mistake(self, beam: Size, position: Position) -> Bool {
     and not @paid_for.has(Guess { beam, position })
 }
 
-// Returns whether that's when the oldest barn was built. Nobody can know until the shed is empty.
+// Returns whether that's when the oldest barn was built. Nobody can know until the chain is dated.
 pub fn Game.name_year(edit self, year: Int) -> Bool {
-  require @is_shed_empty() and not @is_won
+  require @is_chain_dated() and not @is_won
   claim result == @is_won
   claim @is_won
     == (@puzzle.beams.any(beam => beam.source.is_barn and beam.truth.bark_year == year)
@@ -122,7 +122,7 @@ pub fn Game.name_year(edit self, year: Int) -> Bool {
 
 // While beams are left, one of them has a true match on the record that `date` accepts.
 pub proof fn the_player_is_never_stuck(game: Game) {
-  require not game.is_shed_empty()
+  require not game.is_chain_dated()
 
   spec next = game.puzzle.beams[game.dated]
   claim game.record().allows(next.rings, next.truth)

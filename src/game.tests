@@ -4,7 +4,7 @@ import ./valley
 test "dating the chain in order lengthens the record, and naming the year wins" {
   var game = Game.new(small_puzzle())
   expect game.date(0, mill().truth) and game.record().first_year() == 1940
-  expect game.is_dated(0) and not game.is_dated(1) and not game.is_shed_empty()
+  expect game.is_dated(0) and not game.is_dated(1) and not game.is_chain_dated()
   expect game.date(1, barn().truth) and game.record().first_year() == 1915
   expect game.name_year(1965) and game.is_won and game.mistakes == 0
 }

@@ -60,7 +60,7 @@ fn page(edit app: App) {
     if ui.is_pressed(:enter) or ui.is_pressed(:escape) or ui.is_pressed(:char('?')) {
       app.is_reading_help = false
     }
-  } else if app.game.is_shed_empty() {
+  } else if app.game.is_chain_dated() {
     ending.show(edit app)
   } else {
     workbench(edit app)

@@ -198,7 +198,7 @@ fn Player.lay_next_beam(edit self) -> Text {
 test "an invented valley can be won from the keyboard" {
   var player = Player.new()
   player.app = App.in_valley(each(2, 3))
-  while not player.app.game.is_shed_empty() {
+  while not player.app.game.is_chain_dated() {
     screen = player.lay_next_beam()
     expect screen.contains("a strong match") and screen.contains("bark ")
     expect not player.press(enter).contains("✗")

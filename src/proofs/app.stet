@@ -9,7 +9,7 @@ pub fn App.play_to_the_end(edit self) {
   claim terminates
   claim @game.is_won and @game.mistakes == old @game.mistakes
 
-  while not @game.is_shed_empty() {
+  while not @game.is_chain_dated() {
     decreases @game.puzzle.beams.size - @game.dated
 
     @play_next_beam()
@@ -45,7 +45,7 @@ fn digit_key(digit: Int) -> Char { Char(u8(Int('0') + digit)) }
 
 // She dates one more beam, without a mistake.
 pub fn App.play_next_beam(edit self) {
-  require not @game.is_shed_empty()
+  require not @game.is_chain_dated()
   claim @game.dated == old @game.dated + 1 and @game.mistakes == old @game.mistakes
   claim @game.puzzle == old @game.puzzle and not @game.is_won
 
@@ -62,7 +62,7 @@ pub fn App.play_next_beam(edit self) {
 
 // The ↓ key.
 fn App.pick_up_next_beam(edit self) {
-  require not @game.is_shed_empty()
+  require not @game.is_chain_dated()
   claim @game == old @game and @held == @game.dated
 
   spec choices = undated(@game)
