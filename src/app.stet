@@ -2,7 +2,7 @@
 part proofs/app, proofs/mistakes
 
 import ./game { Game, Guess }
-import ./puzzle { Beam, Puzzle, Source }
+import ./puzzle { Beam, Level, Puzzle, Source }
 import ./record { Verdict }
 import ./rings { Position, Year, present }
 import ./valley
@@ -19,7 +19,7 @@ pub type Notice = dated(beam: Size) | refused(Verdict) | only_put_down | wrong_y
 pub type App {
   pub readonly valley_number: Int,
   pub readonly game: Game,
-  // The beam in hand, as an index into the puzzle's beams.
+  // The beam in hand, as an index for `Puzzle.beam`.
   pub readonly held: Size,
   // Each beam stays where it was left, while the player tries another.
   positions: List<Position>,
@@ -32,16 +32,16 @@ pub type App {
   pub is_reading_help: Bool = false,
   pub is_confirming_quit: Bool = false,
 }
-  claim @positions.size == @game.puzzle.beams.size and @held < @positions.size
+  claim @positions.size == @game.puzzle.shed_size() and @held < @positions.size
 
   // While any beam is undated, the one in hand is.
   claim @game.is_chain_dated() or not @game.is_dated(@held)
 
   // Every beam lies on the record, and a mark or the lens is always between two of its rings.
   claim every n in 0..@positions.size {
-    @game.record().allows(@game.puzzle.beams[n].rings, @positions[n])
+    @game.record().allows(@game.puzzle.beam(n).rings, @positions[n])
   }
-  claim if @lens is some(lens) { 0 < lens < @game.puzzle.beams[@held].rings.size }
+  claim if @lens is some(lens) { 0 < lens < @game.puzzle.beam(@held).rings.size }
 
 pub fn App.new(valley_number: Int, take puzzle: Puzzle) -> App {
   claim result.game == Game.new(old puzzle) and result.is_laid_out()
@@ -49,12 +49,14 @@ pub fn App.new(valley_number: Int, take puzzle: Puzzle) -> App {
   App.laid_out(valley_number, Game.new(puzzle), none)
 }
 
-pub fn App.in_valley(number: Int) -> App { App.new(number, valley.puzzle_for(number)) }
+pub fn App.in_valley(number: Int, level: Level = :ordinary) -> App {
+  App.new(number, valley.puzzle_for(number, level))
+}
 
 // Nothing is saved, so quitting would lose this.
 pub fn App.has_work_to_lose(self) -> Bool { @game.dated > 0 and not @game.is_won }
 
-pub fn App.beam(self) -> read Beam { @game.puzzle.beams[@held] }
+pub fn App.beam(self) -> read Beam { @game.puzzle.beam(@held) }
 
 pub fn App.position(self) -> Position { @positions[@held] }
 
@@ -68,35 +70,35 @@ pub fn App.shed(self) -> List<Size> {
 // Returns the beams' indexes in order of name, since the puzzle's own order is the answer.
 fn in_order_of_name(puzzle: Puzzle) -> List<Size> {
   // Every beam is there, and nothing else.
-  claim every beam in 0..puzzle.beams.size { result.has(beam) }
-  claim every beam in result { beam < puzzle.beams.size }
+  claim every beam in 0..puzzle.shed_size() { result.has(beam) }
+  claim every beam in result { beam < puzzle.shed_size() }
 
   // The names strictly rise, so no beam is there twice.
   claim every slot in 0..result.size {
     every above in 0..slot {
-      Int(puzzle.beams[result[above]].source) < Int(puzzle.beams[result[slot]].source)
+      Int(puzzle.beam(result[above]).source) < Int(puzzle.beam(result[slot]).source)
     }
   }
 
   var shed = List<Size>()
   for at, source in Source.all {
-    invariant every beam in 0..puzzle.beams.size {
-      if Int(puzzle.beams[beam].source) < at { shed.has(beam) }
+    invariant every beam in 0..puzzle.shed_size() {
+      if Int(puzzle.beam(beam).source) < at { shed.has(beam) }
     }
 
     invariant every beam in shed {
-      beam < puzzle.beams.size and Int(puzzle.beams[beam].source) < at
+      beam < puzzle.shed_size() and Int(puzzle.beam(beam).source) < at
     }
 
-    if puzzle.beams.find_where(beam => beam.source == source) is some(beam) { shed.push(beam) }
+    if puzzle.find(source) is some(beam) { shed.push(beam) }
   }
 
   shed
 }
 
 fn undated(game: Game) -> List<Size> {
-  claim every beam in game.dated..game.puzzle.beams.size { result.has(beam) }
-  claim every beam in result { game.dated <= beam < game.puzzle.beams.size }
+  claim every beam in game.dated..game.puzzle.shed_size() { result.has(beam) }
+  claim every beam in result { game.dated <= beam < game.puzzle.shed_size() }
   claim every slot in 0..result.size {
     every above in 0..slot { result[above] != result[slot] }
   }
@@ -109,7 +111,7 @@ fn App.laid_out(valley_number: Int, take game: Game, notice: Notice?) -> App {
   claim result.game == old game and result.is_laid_out()
 
   start = game.put_down_position()
-  positions = List.filled(game.puzzle.beams.size, start)
+  positions = List.filled(game.puzzle.shed_size(), start)
   held = undated(game).first() else 0
   App { valley_number, game, held, positions, middle_year: start.bark_year + 3, notice }
 }
@@ -191,7 +193,7 @@ pub fn App.date(edit self) {
 
   // It's the beam in hand that's judged, at the position on the screen.
   spec was = old self
-  spec is_right = was.position() == was.beam().truth
+  spec is_right = was.game.puzzle.is_true_date(was.held, was.position())
     and was.game.record().overlaps_enough(was.beam().rings, was.position())
   claim @game.dated == was.game.dated + if is_right { 1 } else { 0 }
   claim @game.mistakes

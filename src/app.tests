@@ -2,7 +2,7 @@ import ./samples { small_puzzle }
 
 // The proof in proofs/app.stet is about this player. These runs show that its states do occur.
 test "a valley can be won from the start" {
-  var app = App.in_valley(1)
+  var app = App.in_valley(1, each(:ordinary, :master))
   app.play_to_the_end()
   expect app.game.is_won and app.game.mistakes == 0
 }

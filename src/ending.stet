@@ -16,7 +16,16 @@ pub fn show(edit app: App) {
   ui.label("")
   ui.canvas(height: :fixed(puzzle.beams.size + 1), (edit frame) => draw_chain(edit frame, puzzle))
   ui.label("")
+  if not puzzle.strays.is_empty() { name_strays(app) }
   if app.game.is_won { celebrate(edit app) } else { ask_year(edit app) }
+}
+
+fn name_strays(app: App) {
+  puzzle = app.game.puzzle
+  strays = app.shed().filter(index => puzzle.is_stray(index))
+  names = strays.map(index => puzzle.beam(index).source.title).join(" and the ")
+  ui.label("The {names} grew in another valley.")
+  ui.label("")
 }
 
 fn draw_chain(edit frame: Frame, puzzle: Puzzle) {

@@ -40,12 +40,15 @@ pub fn Game.put_down_position(self) -> Position {
 // Returns whether the date was accepted. Too short an overlap is refused whether it's right or not,
 // so it isn't a mistake.
 pub fn Game.date(edit self, beam: Size, position: Position) -> Bool {
-  require @dated <= beam < @puzzle.beams.size
+  require @dated <= beam < @puzzle.shed_size()
 
   // A wrong date is never accepted, and a right one that overlaps enough is never refused.
   claim result
-    == (position == @puzzle.beams[beam].truth
-      and (old self).record().overlaps_enough(@puzzle.beams[beam].rings, position))
+    == (@puzzle.is_true_date(beam, position)
+      and (old self).record().overlaps_enough(@puzzle.beam(beam).rings, position))
+
+  // A stray never gets into the record.
+  claim if beam >= @puzzle.beams.size { not result and @record() == (old self).record() }
 
   // What's accepted is that beam alone, and it outscored every other position.
   claim if result {
@@ -67,10 +70,10 @@ pub fn Game.date(edit self, beam: Size, position: Position) -> Bool {
     == if is_mistake { old @paid_for + [Guess { beam, position }] } else { old @paid_for }
 
   // She's never blamed for a true date, even one that she tries too early.
-  claim if position == @puzzle.beams[beam].truth { @mistakes == old @mistakes }
+  claim if @puzzle.is_true_date(beam, position) { @mistakes == old @mistakes }
 
   // With fewer than twenty rings on the record, a date is neither accepted nor held against her.
-  claim if (old self).record().shared_rings(@puzzle.beams[beam].rings, position) < 20 {
+  claim if (old self).record().shared_rings(@puzzle.beam(beam).rings, position) < 20 {
     not result and @mistakes == old @mistakes
   }
 
@@ -82,8 +85,8 @@ pub fn Game.date(edit self, beam: Size, position: Position) -> Bool {
   claim if not result { @dated == old @dated }
   claim @puzzle == old @puzzle and @is_won == old @is_won
 
-  if not @record().overlaps_enough(@puzzle.beams[beam].rings, position) { return false }
-  if position != @puzzle.beams[beam].truth {
+  if not @record().overlaps_enough(@puzzle.beam(beam).rings, position) { return false }
+  if not @puzzle.is_true_date(beam, position) {
     guess = Guess { beam, position }
     if position != @put_down_position() and not @paid_for.has(guess) {
       @paid_for.push(guess)
@@ -98,10 +101,11 @@ pub fn Game.date(edit self, beam: Size, position: Position) -> Bool {
 }
 
 // A wrong date that overlaps enough, isn't where the beam was put down and hasn't been paid for.
+// Every date for a stray is wrong.
 pub spec fn Game.is_mistake(self, beam: Size, position: Position) -> Bool {
-  beam < @puzzle.beams.size
-    and position != @puzzle.beams[beam].truth
-    and @record().overlaps_enough(@puzzle.beams[beam].rings, position)
+  beam < @puzzle.shed_size()
+    and (beam >= @puzzle.beams.size or position != @puzzle.beams[beam].truth)
+    and @record().overlaps_enough(@puzzle.beam(beam).rings, position)
     and not (position.gap is none and position.bark_year == @record().first_year() + 19)
     and not @paid_for.has(Guess { beam, position })
 }

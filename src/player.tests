@@ -1,6 +1,7 @@
 // Types into the view, which a Session runs with no terminal.
 import extra/term_ui as ui
 import ./app { App }
+import ./puzzle { Level, Source }
 import ./samples { small_puzzle }
 import ./view
 
@@ -24,4 +25,31 @@ pub fn Player.press(edit self, keys: Str) -> Text {
   @session.send_keys(keys)
   frame = @session.render((edit provider) => with ui.View = edit provider { view.show(edit @app) })
   frame.text()
+}
+
+pub fn player_in(valley: Int, level: Level = :ordinary) -> Player {
+  var player = Player.new()
+  player.app = App.in_valley(valley, level)
+  player
+}
+
+// Lays a beam with its bark ring in this year and just this mark, using only the keys.
+pub fn Player.lay(edit self, source: Source, bark_year: Int, mark: Int? = none) -> Text {
+  while @app.beam().source != source { _ = @press(down) }
+  if @app.position().gap is not none { _ = @press("zmz") }
+  years = bark_year - @app.position().bark_year
+  _ = @press(if years < 0 { left.repeat(-years) } else { right.repeat(years) })
+  if mark is some(year) {
+    _ = @press("z" + ".".repeat(60) + ",".repeat(bark_year - year - 1) + "mz")
+  }
+
+  expect @app.position().bark_year == bark_year and @app.position().missing_year() == mark
+  @press("")
+}
+
+// Presses Enter, and returns the count of mistakes that's then on the screen.
+pub fn Player.mistakes_after_enter(edit self) -> Int {
+  screen = @press(enter)
+  (before, _) = screen.cut_text(" mistake")
+  before.words().last()?.to_int() else panic("the title has no count")
 }

@@ -192,6 +192,32 @@ pub fn Beam.is_findable(self, record: Record) -> Bool {
   verdicts.has(:promising) and not verdicts.has(:strong)
 }
 
+// The shed's beams are numbered with the valley's own first, and then the strays.
+pub fn Puzzle.shed_size(self) -> Size { @beams.size + @strays.size }
+
+pub fn Puzzle.is_stray(self, index: Size) -> Bool { index >= @beams.size }
+
+pub fn Puzzle.beam(self, index: Size) -> read Beam {
+  require index < @shed_size()
+
+  if @is_stray(index) { @strays[index - @beams.size] } else { @beams[index] }
+}
+
+// Returns the index of the shed's beam from that place.
+pub fn Puzzle.find(self, source: Source) -> Size? {
+  claim if result is some(index) { index < @shed_size() }
+  claim every index in 0..@shed_size() { (result == index) == (@beam(index).source == source) }
+
+  if @beams.find_where(beam => beam.source == source) is some(index) { return index }
+  @strays.find_where(stray => stray.source == source).map(n => @beams.size + n)
+}
+
+pub fn Puzzle.is_true_date(self, index: Size, position: Position) -> Bool {
+  claim result == (index < @beams.size and position == @beams[index].truth)
+
+  not @is_stray(index) and position == @beams[index].truth
+}
+
 pub fn Puzzle.oldest_barn(self) -> read Beam { @beams[@beams.size - 1] }
 
 // A barn went up in the year that its timber was felled.

@@ -13,7 +13,7 @@ import ./rings { Position, present }
 
 const min_columns = 80
 const min_rows = 24
-const shed_rows = 4
+const min_shed_rows = 4
 const shed_column_width = 40
 
 const wide_keys: List<(Str, Str)> = [
@@ -86,7 +86,7 @@ fn workbench(edit app: App) {
   score_line(app)
   notice_line(app)
   ui.separator()
-  ui.canvas(height: :fixed(shed_rows), (edit frame) => draw_shed(edit frame, app))
+  ui.canvas(height: :fixed(shed_rows(app)), (edit frame) => draw_shed(edit frame, app))
   ui.spacer()
   keys.line(if app.lens is none { wide_keys } else { close_keys })
 
@@ -171,9 +171,14 @@ fn refusal(verdict: Verdict) -> Text {
   }
 }
 
+// The shed has two columns.
+fn shed_rows(app: App) -> Int { max(app.game.puzzle.shed_size().ceil_div(2), min_shed_rows) }
+
+// A stray is drawn like any other undated beam.
 fn draw_shed(edit frame: Frame, app: App) {
+  rows = shed_rows(app)
   for slot, index in app.shed() {
-    beam = app.game.puzzle.beams[index]
+    beam = app.game.puzzle.beam(index)
     name = beam.source.title.pad_end(20)
     (line, style) = if app.game.is_dated(index) {
       ("✓ {name}{span(beam, beam.truth)}", colors.record)
@@ -183,6 +188,6 @@ fn draw_shed(edit frame: Frame, app: App) {
       ("  {name}{beam.tool_marks().title}", colors.plain)
     }
 
-    frame.put(slot / shed_rows * shed_column_width, slot % shed_rows, line, style)
+    frame.put(slot / rows * shed_column_width, slot % rows, line, style)
   }
 }

@@ -1,5 +1,5 @@
-import ./player { Player, down, enter, left, page_down, page_up, right, up }
-import ./puzzle { Puzzle, Source }
+import ./player { Player, down, enter, left, page_down, page_up, player_in, right, up }
+import ./puzzle { Puzzle }
 import ./samples { barn, living_tree }
 
 fn screen_after(keys: Str) -> Text {
@@ -220,33 +220,6 @@ test "the right beam at its true year can read no match, and she's told that zoo
   expect screen.contains("Mill lintel at 1887–1940          score  -6  no match")
   expect screen.contains("zoom in")
   expect player.press("?").contains(`"no match"`)
-}
-
-fn player_in(valley: Int) -> Player {
-  var player = Player.new()
-  player.app = App.in_valley(valley)
-  player
-}
-
-// Lays a beam with its bark ring in this year and just this mark, using only the keys.
-fn Player.lay(edit self, source: Source, bark_year: Int, mark: Int? = none) -> Text {
-  while @app.beam().source != source { _ = @press(down) }
-  if @app.position().gap is not none { _ = @press("zmz") }
-  years = bark_year - @app.position().bark_year
-  _ = @press(if years < 0 { left.repeat(-years) } else { right.repeat(years) })
-  if mark is some(year) {
-    _ = @press("z" + ".".repeat(60) + ",".repeat(bark_year - year - 1) + "mz")
-  }
-
-  expect @app.position().bark_year == bark_year and @app.position().missing_year() == mark
-  @press("")
-}
-
-// Presses Enter, and returns the count of mistakes that's then on the screen.
-fn Player.mistakes_after_enter(edit self) -> Int {
-  screen = @press(enter)
-  (before, _) = screen.cut_text(" mistake")
-  before.words().last()?.to_int() else panic("the title has no count")
 }
 
 // The record reaches 1904, and the Crag Barn cruck's turn hasn't come.
