@@ -1,7 +1,7 @@
 // The workbench: which beam the player holds, where she has laid it, and what she can do with it.
 part proofs/app, proofs/mistakes
 
-import ./game { Game, Guess }
+import ./game { Assessment, Game, Guess }
 import ./puzzle { Beam, Level, Puzzle, Source }
 import ./record { Verdict }
 import ./rings { Position, Year, present }
@@ -14,7 +14,12 @@ const room_after = 34
 pub const year_digits = 4
 
 // What came of the player's last move.
-pub type Notice = dated(beam: Size) | refused(Verdict) | only_put_down | wrong_year(Int)
+pub type Notice =
+  | dated(beam: Size)
+  | refused(Verdict)
+  | only_put_down
+  | not_its_date
+  | wrong_year(Int)
 
 pub type App {
   pub readonly valley_number: Int,
@@ -43,6 +48,11 @@ pub type App {
   }
   claim if @lens is some(lens) { 0 < lens < @game.puzzle.beam(@held).rings.size }
 
+  // At master level, a refusal never passes on the words that go with the score.
+  claim if @notice is some(:refused(verdict)) {
+    verdict is :too_short or @game.puzzle.level is :ordinary
+  }
+
 pub fn App.new(valley_number: Int, take puzzle: Puzzle) -> App {
   claim result.game == Game.new(old puzzle) and result.is_laid_out()
 
@@ -59,6 +69,20 @@ pub fn App.has_work_to_lose(self) -> Bool { @game.dated > 0 and not @game.is_won
 pub fn App.beam(self) -> read Beam { @game.puzzle.beam(@held) }
 
 pub fn App.position(self) -> Position { @positions[@held] }
+
+pub fn App.level(self) -> Level { @game.puzzle.level }
+
+pub fn App.overlaps_enough(self) -> Bool {
+  @game.record().overlaps_enough(@beam().rings, @position())
+}
+
+// What she may see of how the beam in hand matches, where it lies.
+pub fn App.assessment(self) -> Assessment? {
+  // A stray never reads "a strong match".
+  claim if result is some(shown) and @held >= @game.puzzle.beams.size { shown.verdict != :strong }
+
+  @game.assess(@held, @position())
+}
 
 // This is the list that's drawn, so it has to be the one that the claims below are about.
 pub fn App.shed(self) -> List<Size> {
@@ -213,6 +237,8 @@ pub fn App.date(edit self) {
     self = App.laid_out(@valley_number, @game, :dated(@held))
   } else if position == @game.put_down_position() {
     @notice = :only_put_down
+  } else if @level() is :master and @overlaps_enough() {
+    @notice = :not_its_date
   } else {
     @notice = :refused(@game.record().verdict(@beam().rings, position))
   }

@@ -76,8 +76,9 @@ table fit_mark(fit: Fit) -> (Str, Style) {
   :off_record => ("", colors.plain)
 }
 
-// Draws the years around the lens, with each ring's width and whether it agrees with the record.
-pub fn draw_close(edit frame: Frame, scene: Scene, lens_year: Int) {
+// Draws the years around the lens, with each ring's width and, if `shows_fit`, whether it agrees
+// with the record.
+pub fn draw_close(edit frame: Frame, scene: Scene, lens_year: Int, shows_fit: Bool) {
   rows = min((frame.rows - close_text_rows) / 2, max_bar_rows)
   upper = Band { top: 1, rows }
   seam = upper.end() + 1
@@ -96,8 +97,11 @@ pub fn draw_close(edit frame: Frame, scene: Scene, lens_year: Int) {
     }
 
     if scene.beam_width_in(year) is some(width) {
-      (mark, style) = fit_mark(scene.record.fit(width, year))
-      frame.put(column + 1, seam, mark, style)
+      if shows_fit {
+        (mark, style) = fit_mark(scene.record.fit(width, year))
+        frame.put(column + 1, seam, mark, style)
+      }
+
       frame.put(column, seam + 1, "{width}".pad_start(2), colors.beam)
       draw_bar(edit frame, column, 2, lower, width, colors.beam)
     }

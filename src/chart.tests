@@ -45,7 +45,12 @@ test "the overview shows the record and the beam to scale" {
 fn close(position: Position) -> List<Text> {
   var frame = Frame.new((31, 7))
   record = sample()
-  draw_close(edit frame, Scene { record, beam: [16, 32, 24, 8, 16], position }, 2023)
+  draw_close(
+    edit frame,
+    Scene { record, beam: [16, 32, 24, 8, 16], position },
+    2023,
+    shows_fit: true,
+  )
   trimmed_lines(frame)
 }
 

@@ -1,10 +1,13 @@
 // The player's progress through one puzzle. This knows nothing about the screen.
 import ./puzzle { Puzzle }
-import ./record { Record, min_overlap }
+import ./record { Record, Verdict, min_overlap }
 import ./rings { Position }
 
 // A date that she has tried for a beam.
 pub data Guess { beam: Size, position: Position }
+
+// How well a beam matches the record at one date.
+pub data Assessment { score: Int, verdict: Verdict }
 
 // The puzzle's first `dated` beams have been dated.
 pub type Game {
@@ -35,6 +38,23 @@ pub fn Game.is_chain_dated(self) -> Bool { @dated == @puzzle.beams.size }
 // Where each undated beam lies until she moves it, which is as far back as it could be dated.
 pub fn Game.put_down_position(self) -> Position {
   Position { bark_year: @record().first_year() + min_overlap - 1 }
+}
+
+// Returns none if she has to judge that date by eye. The screen has no other way to get a score.
+pub fn Game.assess(self, beam: Size, position: Position) -> Assessment? {
+  require beam < @puzzle.shed_size()
+  claim (result is not none) == (@puzzle.level is :ordinary)
+  claim if result is some(shown) {
+    shown.score == @record().defined_score(@puzzle.beam(beam).rings, position)
+      and shown.verdict == @record().defined_verdict(@puzzle.beam(beam).rings, position)
+  }
+
+  if @puzzle.level is :master { return none }
+  rings = @puzzle.beam(beam).rings
+  Assessment {
+    score: @record().score(rings, position),
+    verdict: @record().verdict(rings, position),
+  }
 }
 
 // Returns whether the date was accepted. Too short an overlap is refused whether it's right or not,

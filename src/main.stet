@@ -1,4 +1,4 @@
-// timbers [VALLEY]
+// timbers [--master] [VALLEY]
 //
 // Plays Dating Old Timbers on the terminal.
 import cli
@@ -7,12 +7,14 @@ import screen_io { ScreenIo }
 import terminal
 import extra/term_ui as ui
 import ./app { App }
+import ./puzzle { Level }
 import ./valley
 import ./view
 
 // A puzzle of dating old beams by their tree rings.
 data Options {
   valley: Int?,  // the number of the valley to play, which is otherwise random
+  master: Bool,  // play by eye, without the score
 }
 
 Options is cli.Cli { valley as "VALLEY" }
@@ -37,7 +39,8 @@ fn run_on_screen(edit app: App) -> ui.Ending {
 
 fn main() -> u8 {
   options = cli.read<Options>("timbers") catch e { return cli.report(e) }
-  var app = App.in_valley(options.valley else valley.random_number())
+  level: Level = if options.master { :master } else { :ordinary }
+  var app = App.in_valley(options.valley else valley.random_number(), level)
   app.is_reading_help = true
   ending = run_on_screen(edit app) catch e {
     return io.report(1, "timbers: can't use the terminal: {e}")

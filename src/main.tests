@@ -2,6 +2,7 @@
 import sockets { FakeSignals }
 import system { FakeEnv, FakeLog, FakeStdin, FakeStdout }
 import unix { FakeTerminal }
+import extra/tui
 
 with Env = FakeEnv.new(),
   Log = FakeLog.new(),
@@ -23,6 +24,22 @@ test "a number chooses the valley" {
   Env.arguments = ["12"]
   Stdin.after(1s, "q")
   expect main() == 0 and Stdout.out.contains("valley 12")
+}
+
+test "--master plays the master level, before or after a number, or with none" {
+  run_as_written()
+  (arguments, title) = each(
+    ("--master 1", "master valley 1 "),
+    ("1 --master", "master valley 1 "),
+    ("--master", "master valley "),
+  )
+  Env.arguments = arguments.words().map(word => "{word}")
+  Stdin.after(1s, "q")
+  expect main() == 0
+
+  var screen = tui.Pane.new(80, 24, 0)
+  _ = screen.push(Stdout.out[..Stdout.out.find_bytes("\x1b[?1049l") else Stdout.out.size])
+  expect screen.frame(0).text().contains(title)
 }
 
 test "a valley has to be a number" {

@@ -1,4 +1,5 @@
 // The master level, played from the keyboard.
+import ./chart_reader { read_chart }
 import ./player { Player, enter, player_in }
 
 const valley_1_dates: List<(Int, Int?)> = [
@@ -56,7 +57,7 @@ test "a stray is refused and charged like any beam, even at its date in its own 
 test "master valley 1 is won by ordinary valley 1's dates, and the last screen names the strays" {
   var player = player_in(1, :master)
   _ = player.lay(:forge, 1960)
-  expect player.mistakes_after_enter() == 1
+  expect player.mistakes_after_enter() == 1 and player.press("").contains(not_its_date)
 
   strays = "The Forge joist and the Granary post grew in another valley."
   asked = player.date_valley_1()
@@ -70,4 +71,52 @@ test "master valley 1 is won by ordinary valley 1's dates, and the last screen n
 test "an ordinary valley's last screen has no strays" {
   var player = player_in(1)
   expect not player.date_valley_1().contains("another valley")
+}
+
+const hidden = "score   ?  judge it by eye"
+const not_its_date = "✗ That isn't its date."
+
+// Whether the zoom has any = or ✗.
+fn Player.zoom_shows_fit(edit self) -> Bool {
+  chart = read_chart(@press("z"), is_zoomed: true)
+  _ = @press("z")
+  chart.years.any(drawn => drawn.between.contains("=") or drawn.between.contains("✗"))
+}
+
+test "the true date has to be judged by eye, by its narrow rings and its widths" {
+  var player = player_in(1, :master)
+  screen = player.lay(:holt_barn, 1986)
+  expect screen.contains("master valley 1 ") and screen.contains("0 mistakes  record 1937–2026")
+  expect screen.contains(hidden) and not player.zoom_shows_fit()
+  expect read_chart(screen, is_zoomed: false).years.count(drawn => drawn.between == "┃") == 9
+
+  zoomed = read_chart(player.press("z"), is_zoomed: true)
+  expect zoomed.years.all(drawn => drawn.between.words().count() == 2)
+  expect player.press(enter).contains("record 1893–2026")
+}
+
+test "the score is hidden where there's too little overlap, too" {
+  (bark_year, mark) = each((1955, none), (1956, some(1950)))
+  var player = player_in(1, :master)
+  expect player.lay(:holt_barn, bark_year, mark).contains("score   ?  too little overlap to tell")
+  expect not player.zoom_shows_fit()
+}
+
+test "every wrong date gets the same refusal, however close it is" {
+  var ordinary = player_in(1), player = player_in(1, :master)
+  tries: List<(Int, Int?, Str)> = [
+    (1985, none, "no match"),
+    (1986, 1961, "part of it matches"),
+    (1986, 1953, "a strong match"),
+  ]
+  for (bark_year, mark, words) in tries {
+    expect ordinary.lay(:holt_barn, bark_year, mark).contains(words)
+    _ = player.lay(:holt_barn, bark_year, mark)
+    screen = player.press(enter)
+    expect screen.contains(not_its_date) and screen.contains(hidden)
+  }
+
+  expect player.press("").contains("3 mistakes")
+  _ = player.lay(:holt_barn, 1985)
+  expect player.mistakes_after_enter() == 3
 }

@@ -7,7 +7,7 @@ import ./colors
 import ./ending
 import ./help
 import ./keys
-import ./puzzle { Beam }
+import ./puzzle { Beam, Level }
 import ./record { Verdict, min_overlap }
 import ./rings { Position, present }
 
@@ -80,7 +80,12 @@ fn workbench(edit app: App) {
   ui.canvas(height: :fixed(1), (edit frame) => chart.draw_overview(edit frame, scene(app)))
   ui.canvas(height: :at_most(chart.max_rows), (edit frame) => match app.lens {
     none => chart.draw_wide(edit frame, scene(app), app.middle_year)
-    some(lens) => chart.draw_close(edit frame, scene(app), app.position().bark_year - lens)
+    some(lens) => chart.draw_close(
+      edit frame,
+      scene(app),
+      app.position().bark_year - lens,
+      shows_fit: app.assessment() is not none,
+    )
   })
 
   score_line(app)
@@ -111,11 +116,16 @@ fn scene(app: App) -> Scene {
 fn title(app: App) {
   ui.row(gap: 2, () => {
     ui.label("Dating Old Timbers", style: colors.heading)
-    ui.label("valley {app.valley_number}", style: colors.faint)
+    ui.label("{valley_word(app.level())} {app.valley_number}", style: colors.faint)
     ui.spacer()
     ui.label(app.game.mistakes.with_noun("mistake", "mistakes"), style: colors.faint)
     ui.label("record {app.game.record().first_year()}–{present}", style: colors.record)
   })
+}
+
+table valley_word(level: Level) -> Str {
+  :ordinary => "valley"
+  :master   => "master valley"
 }
 
 table verdict_look(verdict: Verdict) -> (Str, Style) {
@@ -130,13 +140,17 @@ fn span(beam: Beam, position: Position) -> Text {
 }
 
 fn score_line(app: App) {
-  record = app.game.record()
   beam = app.beam()
   position = app.position()
-  (words, style) = verdict_look(record.verdict(beam.rings, position))
+  (score, (words, style)) = match app.assessment() {
+    some(shown) => ("{shown.score}", verdict_look(shown.verdict))
+    none if app.overlaps_enough() => ("?", ("judge it by eye", colors.faint))
+    none => ("?", verdict_look(:too_short))
+  }
+
   ui.styled_text([
     Run { text: "{beam.source.title} at {span(beam, position)}".pad_end(34), style: colors.beam },
-    Run { text: "score " + "{record.score(beam.rings, position)}".pad_start(3) + "  " },
+    Run { text: "score " + score.pad_start(3) + "  " },
     Run { text: words, style },
   ])
 }
@@ -153,6 +167,7 @@ fn notice_line(app: App) {
       )
     }
     some(:refused(verdict)) => ui.label("✗ {refusal(verdict)}", style: colors.dry)
+    some(:not_its_date) => ui.label("✗ That isn't its date.", style: colors.dry)
     some(:only_put_down) => ui.label(
       "✗ That's only where it was put down. Slide it along the record first.",
       style: colors.dry,
