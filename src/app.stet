@@ -1,7 +1,7 @@
 // The workbench: which beam the player holds, where she has laid it, and what she can do with it.
 part proofs/app, proofs/mistakes
 
-import ./game { Assessment, Game, Guess }
+import ./game { Assessment, Game, Guess, Opinion }
 import ./puzzle { Beam, Level, Puzzle, Source }
 import ./record { Verdict }
 import ./rings { Position, Year, present }
@@ -19,6 +19,7 @@ pub type Notice =
   | refused(Verdict)
   | only_put_down
   | not_its_date
+  | no_opinions_left
   | wrong_year(Int)
 
 pub type App {
@@ -229,7 +230,7 @@ pub fn App.date(edit self) {
       was.game.paid_for
     }
 
-  claim @game.puzzle == was.game.puzzle and not @game.is_won
+  claim @game.puzzle == was.game.puzzle and @game.opinions == was.game.opinions and not @game.is_won
   claim if is_right { @is_laid_out() } else { @held == was.held and @positions == was.positions }
 
   position = @position()
@@ -241,6 +242,24 @@ pub fn App.date(edit self) {
     @notice = :not_its_date
   } else {
     @notice = :refused(@game.record().verdict(@beam().rings, position))
+  }
+}
+
+// Asks for a second opinion on the beam in hand, where it lies.
+pub fn App.ask(edit self) {
+  require @level() is :master and not @game.is_chain_dated()
+
+  // An opinion is only ever spent on the date that's on the screen, and then it shows.
+  claim @game.opinions == old @game.opinions
+    or (@game.opinions
+        == old @game.opinions + [Opinion { beam: @held, position: @position(), dated: @game.dated }]
+      and @assessment() is not none)
+  claim @held == old @held and @positions == old @positions and @game.mistakes == old @game.mistakes
+
+  @notice = match @game.ask(@held, @position()) {
+    :given => none
+    :too_short => :refused(:too_short)
+    :none_left => :no_opinions_left
   }
 }
 

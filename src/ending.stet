@@ -106,6 +106,10 @@ fn celebrate(edit app: App) {
       )
       ui.label("")
       ui.text(praise(app.game.mistakes))
+      if app.level() is :master {
+        asked = app.game.opinions.size.with_noun("second opinion", "second opinions")
+        ui.label("You asked for {asked}.")
+      }
     })
   })
 

@@ -6,6 +6,14 @@ import ./rings { Position }
 // A date that she has tried for a beam.
 pub data Guess { beam: Size, position: Position }
 
+// How many second opinions she has in each valley, at master level.
+pub const max_opinions = 5
+
+// A date that she asked about, when this many beams were dated. It lapses once another is.
+pub data Opinion { beam: Size, position: Position, dated: Size }
+
+pub type Reply = given | too_short | none_left
+
 // How well a beam matches the record at one date.
 pub data Assessment { score: Int, verdict: Verdict }
 
@@ -16,15 +24,19 @@ pub type Game {
   pub readonly mistakes: Size = 0,
   // The wrong dates that have cost her a mistake.
   pub readonly paid_for: List<Guess> = [],
+  // Every opinion that she has spent in this valley, even those that have lapsed.
+  pub readonly opinions: List<Opinion> = [],
   pub readonly is_won: Bool = false,
 }
   claim @dated <= @puzzle.beams.size
   claim if @is_won { @dated == @puzzle.beams.size }
+  claim @opinions.size <= 5
+  claim every opinion in @opinions { opinion.dated <= @dated }
 
 pub fn Game.new(take puzzle: Puzzle) -> Game {
   claim result.puzzle == old puzzle
   claim result.dated == 0 and result.mistakes == 0 and not result.is_won
-  claim result.paid_for.is_empty()
+  claim result.paid_for.is_empty() and result.opinions.is_empty()
 
   Game { puzzle }
 }
@@ -40,16 +52,55 @@ pub fn Game.put_down_position(self) -> Position {
   Position { bark_year: @record().first_year() + min_overlap - 1 }
 }
 
+pub fn Game.opinions_left(self) -> Size { max_opinions - @opinions.size }
+
+// Whether she has spent an opinion on that date since the record last grew.
+pub fn Game.has_opinion(self, beam: Size, position: Position) -> Bool {
+  claim result == any opinion in @opinions {
+    opinion.beam == beam and opinion.position == position and opinion.dated == @dated
+  }
+
+  @opinions.has(Opinion { beam, position, dated: @dated })
+}
+
+// Asks for a second opinion on a date. She pays for it once, and only if she gets it.
+pub fn Game.ask(edit self, beam: Size, position: Position) -> Reply {
+  require @puzzle.level is :master and @dated <= beam < @puzzle.shed_size()
+
+  spec was = old self
+  spec is_short = was.record().shared_rings(was.puzzle.beam(beam).rings, position) < 20
+  spec is_new = not was.has_opinion(beam, position)
+  claim (result is :too_short) == is_short
+  claim (result is :none_left) == (not is_short and is_new and was.opinions.size == 5)
+  claim @opinions
+    == if result is :given and is_new {
+      was.opinions + [Opinion { beam, position, dated: was.dated }]
+    } else {
+      was.opinions
+    }
+
+  claim if result is :given { @has_opinion(beam, position) }
+
+  // So asking is never a mistake, and dates nothing.
+  claim identical(self, Game { ..old self, opinions: @opinions })
+
+  if not @record().overlaps_enough(@puzzle.beam(beam).rings, position) { return :too_short }
+  if @has_opinion(beam, position) { return :given }
+  if @opinions_left() == 0 { return :none_left }
+  @opinions.push(Opinion { beam, position, dated: @dated })
+  :given
+}
+
 // Returns none if she has to judge that date by eye. The screen has no other way to get a score.
 pub fn Game.assess(self, beam: Size, position: Position) -> Assessment? {
   require beam < @puzzle.shed_size()
-  claim (result is not none) == (@puzzle.level is :ordinary)
+  claim (result is not none) == (@puzzle.level is :ordinary or @has_opinion(beam, position))
   claim if result is some(shown) {
     shown.score == @record().defined_score(@puzzle.beam(beam).rings, position)
       and shown.verdict == @record().defined_verdict(@puzzle.beam(beam).rings, position)
   }
 
-  if @puzzle.level is :master { return none }
+  if @puzzle.level is :master and not @has_opinion(beam, position) { return none }
   rings = @puzzle.beam(beam).rings
   Assessment {
     score: @record().score(rings, position),
@@ -102,6 +153,12 @@ pub fn Game.date(edit self, beam: Size, position: Position) -> Bool {
     @mistakes == old @mistakes
   }
 
+  // When the record grows every opinion lapses, and none is given back.
+  claim @opinions == old @opinions
+  claim if result {
+    every opinion in @opinions { not @has_opinion(opinion.beam, opinion.position) }
+  }
+
   claim if not result { @dated == old @dated }
   claim @puzzle == old @puzzle and @is_won == old @is_won
 
@@ -138,7 +195,7 @@ pub fn Game.name_year(edit self, year: Int) -> Bool {
     == (@puzzle.beams.any(beam => beam.source.is_barn and beam.truth.bark_year == year)
       and @puzzle.beams.all(beam => not beam.source.is_barn or beam.truth.bark_year >= year))
   claim @mistakes == old @mistakes + if @is_won { 0 } else { 1 }
-  claim @puzzle == old @puzzle and @dated == old @dated
+  claim @puzzle == old @puzzle and @dated == old @dated and @opinions == old @opinions
 
   if year == @puzzle.barn_year() { @is_won = true } else { @mistakes += 1 }
   @is_won

@@ -90,7 +90,7 @@ fn workbench(edit app: App) {
 
   score_line(app)
   notice_line(app)
-  ui.separator()
+  if app.level() is :master { opinions_line(edit app) } else { ui.separator() }
   ui.canvas(height: :fixed(shed_rows(app)), (edit frame) => draw_shed(edit frame, app))
   ui.spacer()
   keys.line(if app.lens is none { wide_keys } else { close_keys })
@@ -107,6 +107,18 @@ fn workbench(edit app: App) {
   if ui.is_pressed(:char('m')) { app.toggle_mark() }
   if ui.is_pressed(:enter) { app.date() }
   if ui.is_pressed(:char('?')) { app.is_reading_help = true }
+}
+
+// The title and the line of keys are both full, so this takes the end of the rule above the shed.
+fn opinions_line(edit app: App) {
+  left = app.game.opinions_left().with_noun("opinion", "opinions")
+  ui.row(gap: 2, () => {
+    ui.column(width: :fill, () => ui.separator())
+    keys.line([("s", "ask")])
+    ui.label(left, style: colors.hopeful)
+  })
+
+  if ui.is_pressed(:char('s')) { app.ask() }
 }
 
 fn scene(app: App) -> Scene {
@@ -168,6 +180,7 @@ fn notice_line(app: App) {
     }
     some(:refused(verdict)) => ui.label("✗ {refusal(verdict)}", style: colors.dry)
     some(:not_its_date) => ui.label("✗ That isn't its date.", style: colors.dry)
+    some(:no_opinions_left) => ui.label("✗ No second opinions are left.", style: colors.dry)
     some(:only_put_down) => ui.label(
       "✗ That's only where it was put down. Slide it along the record first.",
       style: colors.dry,
