@@ -4,7 +4,7 @@ import extra/tui { Frame, Run, Style }
 import ./app { App, year_digits }
 import ./colors
 import ./keys
-import ./puzzle { Puzzle }
+import ./puzzle { Level, Puzzle }
 import ./rings { present }
 import ./valley
 
@@ -114,9 +114,16 @@ fn celebrate(edit app: App) {
   })
 
   ui.spacer()
-  keys.line([("n", "new valley"), ("q", "quit")])
+  other = other_level(app.level())
+  keys.line([("n", "new valley"), ("l", "{other.name} level"), ("q", "quit")])
 
-  if ui.is_pressed(:char('n')) { app = App.in_valley(valley.random_number()) }
+  if ui.is_pressed(:char('n')) { app = App.in_valley(valley.random_number(), app.level()) }
+  if ui.is_pressed(:char('l')) { app = App.in_valley(valley.random_number(), other) }
+}
+
+table other_level(level: Level) -> Level {
+  :ordinary => :master
+  :master   => :ordinary
 }
 
 table praise(mistakes: Size) -> Str {

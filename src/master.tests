@@ -1,6 +1,7 @@
 // The master level, played from the keyboard.
 import ./chart_reader { read_chart }
-import ./player { Player, down, enter, player_in, up }
+import ./player { Player, down, enter, player_in, right, up }
+import ./puzzle { Level }
 
 const valley_1_dates: List<(Int, Int?)> = [
   (1986, none),
@@ -211,4 +212,25 @@ test "ordinary play has no opinions, and s does nothing" {
     and not screen.contains("score   ?")
   player.app.play_to_the_end()
   expect not player.press("").contains("opinion")
+}
+
+test "after a win, n deals a valley at the same level, and l one at the other" {
+  run_as_written()
+  (level, key, is_master) = each(
+    (Level.master, "n", true),
+    (Level.master, "l", false),
+    (Level.ordinary, "n", false),
+    (Level.ordinary, "l", true),
+  )
+  var player = player_in(1, level)
+  _ = player.press("s" + right + enter + key)
+  expect player.date_valley_1() == player.press(key)
+  won = player.press("1735" + enter)
+  expect won.contains(if level is :master { "l ordinary level" } else { "l master level" })
+
+  screen = player.press(key)
+  expect screen.contains("0 mistakes  record 1937–2026")
+  expect screen.contains("master valley") == is_master
+    and screen.contains("5 opinions") == is_master
+  expect screen.contains(hidden) == is_master
 }
