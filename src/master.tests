@@ -1,4 +1,5 @@
 // The master level, played from the keyboard.
+import ./app { App }
 import ./chart_reader { read_chart }
 import ./player { Player, down, enter, player_in, right, up }
 import ./puzzle { Level }
@@ -233,4 +234,27 @@ test "after a win, n deals a valley at the same level, and l one at the other" {
   expect screen.contains("master valley") == is_master
     and screen.contains("5 opinions") == is_master
   expect screen.contains(hidden) == is_master
+}
+
+test "each level has its own rules page, which fits, and the ordinary one mentions this level" {
+  (level, topics) = each(
+    (Level.ordinary, ["The true match has the top score", "--master", "press l after a win."]),
+    (Level.master, ["5 second opinions", "a year too late", "Date the other eight to finish."]),
+  )
+  var player = player_in(1, level)
+  page = player.press("?s")
+  words = page.words().list().join(" ")
+  expect topics.all(topic => words.contains(topic)) and page.contains("q quit")
+  expect not page.contains("…") and player.app.game.opinions.is_empty()
+}
+
+test "the longest title, score line and keys all fit" {
+  var player = player_in(1, :master)
+  player.app = App.new(99_999, player.app.game.puzzle)
+  for _ in 0..10 { _ = player.press(right + enter) }
+  _ = player.lay(:holt_barn, 1955)
+  screen = player.press(each("s", "sz"))
+  expect screen.contains("master valley 99999") and screen.contains("10 mistakes  record 1937–2026")
+  expect screen.contains("s ask  5 opinions") and screen.contains("q quit")
+  expect not screen.contains("…")
 }

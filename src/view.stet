@@ -56,7 +56,7 @@ pub fn show(edit app: App) {
 
 fn page(edit app: App) {
   if app.is_reading_help {
-    help.show()
+    help.show(app.level())
     if ui.is_pressed(:enter) or ui.is_pressed(:escape) or ui.is_pressed(:char('?')) {
       app.is_reading_help = false
     }
