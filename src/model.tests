@@ -4,7 +4,7 @@
 import ./app { App }
 import ./chart_reader { Drawn, read_chart }
 import ./player { Player, down, enter, left, page_down, page_up, right, up }
-import ./puzzle { Beam, Puzzle }
+import ./puzzle { Beam, Level, Puzzle }
 import ./valley
 
 table Key      | bytes: Str {
@@ -19,10 +19,17 @@ table Key      | bytes: Str {
   lens_later   | "."
   mark         | "m"
   date         | enter
+  ask          | "s"
 }
 
 // A beam, and where it lies. `blank` is how many rings lie outside its mark, or 0 if it has none.
-data Timber { beam: Beam, is_dated: Bool = false, bark_year: Int = 0, blank: Int = 0 }
+data Timber {
+  beam: Beam,
+  is_stray: Bool = false,
+  is_dated: Bool = false,
+  bark_year: Int = 0,
+  blank: Int = 0,
+}
 
 // Its rings from the bark inward, one slot for each year.
 fn Timber.row(self) -> List<Int?> {
@@ -40,20 +47,27 @@ data Guess { slot: Int, bark_year: Int, blank: Int }
 
 // The record maps years to widths, and the shed is in order of name.
 data Model {
+  is_master: Bool,
   record: Map<Int, Int>,
   shed: List<Timber>,
   held: Int = 0,
   lens: Int? = none,
   tried: List<Guess> = [],
   paid_for: Set<Guess> = Set(),
+  // The dates that she has asked about since the record last grew.
+  opinions: Set<Guess> = Set(),
+  opinions_left: Int = 5,
   // How the refusal begins, if the last key earned one.
   refusal: Text? = none,
 }
 
-fn Model.new(puzzle: Puzzle) -> Model {
+fn Model.new(puzzle: Puzzle, level: Level) -> Model {
+  timbers = puzzle.beams.map(beam => Timber { beam })
+    + puzzle.strays.map(beam => Timber { beam, is_stray: true })
   var model = Model {
+    is_master: level is :master,
     record: Map(),
-    shed: puzzle.beams.sorted_by(beam => beam.source.title).map(beam => Timber { beam }),
+    shed: timbers.sorted_by(timber => timber.beam.source.title),
   }
 
   for age, width in puzzle.records[0].widths { model.record[2026 - age] = width }
@@ -63,7 +77,13 @@ fn Model.new(puzzle: Puzzle) -> Model {
 
 fn Model.first_year(self) -> Int { 2027 - @record.size }
 
-fn Model.is_finished(self) -> Bool { @shed.all(timber => timber.is_dated) }
+fn Model.is_finished(self) -> Bool { @shed.count(timber => timber.is_dated) == 8 }
+
+fn Model.guess(self) -> Guess {
+  Guess { slot: @held, bark_year: @shed[@held].bark_year, blank: @shed[@held].blank }
+}
+
+fn Model.shows_score(self) -> Bool { not @is_master or @opinions.has(@guess()) }
 
 fn Model.shared_years(self) -> Int { @shed[@held].bark_year - @first_year() + 1 }
 
@@ -107,6 +127,21 @@ fn Model.press(edit self, key: Key) {
       @shed[@held].blank = if timber.blank == lens { 0 } else { lens }
     }
     :date => @date(timber)
+    :ask => if @is_master { @ask() }
+  }
+}
+
+fn Model.ask(edit self) {
+  guess = @guess()
+  @tried.push(guess)
+  if @opinions.has(guess) { return }
+  if @shared_rings() < 20 {
+    @refusal = "✗ A beam has to share at least 20 rings"
+  } else if @opinions_left == 0 {
+    @refusal = "✗ No second opinions are left."
+  } else {
+    @opinions.add(guess)
+    @opinions_left -= 1
   }
 }
 
@@ -124,19 +159,22 @@ fn Model.pick(edit self, step: Int) {
 }
 
 fn Model.date(edit self, timber: Timber) {
-  guess = Guess { slot: @held, bark_year: timber.bark_year, blank: timber.blank }
+  guess = @guess()
   @tried.push(guess)
   if @shared_rings() < 20 {
     @refusal = "✗ A beam has to share at least 20 rings"
     return
   }
 
-  if timber.bark_year != timber.beam.truth.bark_year or timber.blank != timber.true_blank() {
+  if timber.is_stray
+      or timber.bark_year != timber.beam.truth.bark_year
+      or timber.blank != timber.true_blank() {
     if timber.blank == 0 and @shared_years() == 20 {
       @refusal = "✗ That's only where it was put down."
     } else {
       @paid_for.add(guess)
       @refusal = match @score() {
+        _ if @is_master => "✗ That isn't its date."
         score if score >= 15 => "✗ Close, but not the true match."
         score if score >= 2 => "✗ Only part of it matches."
         else => "✗ The rings don't match here."
@@ -151,6 +189,7 @@ fn Model.date(edit self, timber: Timber) {
   }
 
   @shed[@held].is_dated = true
+  @opinions = Set()
   @lay_out()
 }
 
@@ -171,12 +210,14 @@ fn Model.score_line(self) -> Text {
   score = @score()
   words = match score {
     _ if @shared_rings() < 20 => "too little overlap to tell"
+    _ if not @shows_score() => "judge it by eye"
     _ if score >= 15 => "a strong match"
     _ if score >= 2 => "part of it matches"
     else => "no match"
   }
 
-  "{timber.beam.source.title} at {timber.span()} score {score} {words}"
+  shown = if @shows_score() { "{score}" } else { "?" }
+  "{timber.beam.source.title} at {timber.span()} score {shown} {words}"
 }
 
 // What the chart should have for this year. The widest ring, 32, fills a bar's rows.
@@ -190,7 +231,7 @@ fn Model.drawn_in(self, year: Int, bar_rows: Int) -> Drawn {
     if 1 <= known <= 4 and 1 <= width <= 4 { between.push("┃") }
   } else {
     if known > 0 { between.push("{known}") }
-    if known > 0 and width > 0 {
+    if known > 0 and width > 0 and @shows_score() {
       between.push(if (known - width).abs() <= 3 { "=" } else { "✗" })
     }
 
@@ -219,10 +260,11 @@ fn Model.shed_entry(self, slot: Int) -> Text {
   if slot == @held { "▸ {name} {marks}" } else { "{name} {marks}" }
 }
 
-// The true date of the newest undated beam.
+// The true date of the newest undated beam that grew here.
 fn Model.right_guess(self) -> Guess {
-  slot = @shed.find_max_by(timber => (not timber.is_dated, timber.beam.truth.bark_year))
-    else panic("there are no beams")
+  slot = @shed.find_max_by(
+    timber => (not timber.is_dated and not timber.is_stray, timber.beam.truth.bark_year)
+  ) else panic("there are no beams")
   Guess { slot, bark_year: @shed[slot].beam.truth.bark_year, blank: @shed[slot].true_blank() }
 }
 
@@ -259,14 +301,22 @@ fn Pair.press(edit self, keys: [Key]) {
 
   model = @model
   mistakes = model.paid_for.size.with_noun("mistake", "mistakes")
+  name = if model.is_master { "master valley" } else { "valley" }
   expect lines[0]
-    == "Dating Old Timbers valley {shown_number} {mistakes} record {model.first_year()}–2026"
+    == "Dating Old Timbers {name} {shown_number} {mistakes} record {model.first_year()}–2026"
   for age, width in @player.app.game.record().widths { expect model.record[2026 - age] == width }
   expect screen.contains("In what year was the oldest barn built?") == model.is_finished()
+  expect screen.contains("another valley") == (model.is_master and model.is_finished())
   if model.is_finished() {
     // She reads her answer off this list.
     for timber in model.shed {
       expect lines.any(line => line.starts_with("{timber.beam.source.title} {timber.span()} ▆"))
+        != timber.is_stray
+    }
+
+    if model.shed.filter(timber => timber.is_stray).map(timber => timber.beam.source.title)
+        is [first, second] {
+      expect lines.has("The {first} and the {second} grew in another valley.")
     }
 
     return
@@ -274,8 +324,13 @@ fn Pair.press(edit self, keys: [Key]) {
 
   expect lines.has(model.score_line())
   if model.refusal is some(words) { expect lines.any(line => line.starts_with(words)) }
-  for row in 0..4 {
-    expect lines.has("{model.shed_entry(row)} {model.shed_entry(row + 4)}")
+  if model.shed[model.held].is_stray { expect not screen.contains("a strong match") }
+  count = " " + model.opinions_left.with_noun("opinion", "opinions")
+  expect lines.any(line => line.ends_with(count)) == model.is_master
+
+  rows = if model.is_master { 5 } else { 4 }
+  for row in 0..rows {
+    expect lines.has("{model.shed_entry(row)} {model.shed_entry(row + rows)}")
   }
 
   bark_year = model.shed[model.held].bark_year
@@ -312,14 +367,17 @@ fn Model.guess_near_old_end(self, choice: u8) -> Guess {
   Guess { slot: @held, bark_year: @first_year() + years - 1, blank }
 }
 
-// Tries one of her earlier dates again, if any was for a beam that's still undated.
-fn Pair.date_again(edit self, choice: u8) {
+// Goes back to one of her earlier dates and presses the key, if any was for a beam that's still
+// undated.
+fn Pair.try_again(edit self, choice: u8, key: Key) {
   guesses = @model.tried.filter(guess => not @model.shed[guess.slot].is_dated)
-  if not guesses.is_empty() { @date(guesses[choice % guesses.size]) }
+  if guesses.is_empty() { return }
+  @lay(guesses[choice % guesses.size])
+  @press([key])
 }
 
-// Random keys alone would hardly ever find a match, the least overlap that counts or a date that
-// she has tried, so some kinds of step find those for them.
+// Random keys alone would hardly ever find a match, the least overlap that counts, a date that she
+// has tried or her last opinion, so some kinds of step find those for them.
 type Step =
   | press(Key)
   | hold(Key)
@@ -327,17 +385,14 @@ type Step =
   | date_next_beam
   | date_near_old_end(u8)
   | date_again(u8)
+  | ask_three_years
+  | ask_again(u8)
 
 type Steps = List<Step> where it.size <= 40
 
-test "whatever she presses in any valley, the screen agrees with the model, and she can still win" (
-  number: Int,
-  steps: Steps,
-) {
-  set_time_limit(120s)
-  run_as_written()
-  puzzle = valley.puzzle_for(number)
-  var pair = Pair { player: Player.new(), model: Model.new(puzzle) }
+fn play_and_win(number: Int, level: Level, steps: Steps) {
+  puzzle = valley.puzzle_for(number, level)
+  var pair = Pair { player: Player.new(), model: Model.new(puzzle, level) }
   pair.player.app = App.new(shown_number, puzzle)
   pair.press([])
   for step in steps {
@@ -348,15 +403,41 @@ test "whatever she presses in any valley, the screen agrees with the model, and 
       :lay_next_beam => pair.lay(pair.model.right_guess())
       :date_next_beam => pair.date(pair.model.right_guess())
       :date_near_old_end(choice) => pair.date(pair.model.guess_near_old_end(choice))
-      :date_again(choice) => pair.date_again(choice)
+      :date_again(choice) => pair.try_again(choice, :date)
+      :ask_three_years => for _ in 0..3 { pair.press([:later, :ask]) }
+      :ask_again(choice) => pair.try_again(choice, :ask)
     }
   }
 
   while not pair.model.is_finished() { pair.date(pair.model.right_guess()) }
   barns = puzzle.beams.filter(beam => beam.source.title.contains("Barn"))
   year = barns.map(beam => beam.truth.bark_year).min() else panic("there's no barn")
-  expect pair.player.press("{year}{enter}").contains("The oldest barn was built in {year}.")
+  won = pair.player.press("{year}{enter}")
+  expect won.contains("The oldest barn was built in {year}.")
+  expect won.contains("You asked for {5 - pair.model.opinions_left} second") == (level is :master)
   expect pair.player.app.game.mistakes == pair.model.paid_for.size
+}
+
+test "whatever she presses in any valley, the screen agrees with the model, and she can still win" (
+  number: Int,
+  steps: Steps,
+) {
+  set_time_limit(120s)
+  run_as_written()
+  play_and_win(number, :ordinary, steps)
+}
+
+test "the same holds in any master valley" (number: Int, steps: Steps) {
+  set_time_limit(120s)
+  run_as_written()
+  play_and_win(number, :master, steps)
+}
+
+// A short run of random games might not get this far.
+test "the model agrees as opinions lapse and run out" {
+  lapse: Steps = [:ask_three_years, :press(:zoom), :date_next_beam, :ask_again(0)]
+  run_out: Steps = [:press(:next), :press(:zoom), :ask_three_years, :ask_again(4), :ask_again(1)]
+  play_and_win(2, :master, lapse + run_out)
 }
 
 // At the true year, no slide and no other beam can help, and a mark can only be changed zoomed in.

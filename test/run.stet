@@ -3,7 +3,6 @@
 // Keep this to starting, a key or two and quitting. Test whole screens with a ui.Session.
 import exec
 import net
-import settings
 import tasks
 import extra/tui
 
@@ -15,8 +14,9 @@ fn wait_for(terminal: net.Conn, edit screen: tui.Pane, text: Str) {
   }
 }
 
-fn main() {
-  program = settings.program("PROGRAM") else panic("PROGRAM isn't set")
+// Starts valley 1. Each step types some keys, and waits for some text.
+fn play(is_master: Bool, steps: [(Str, Str)]) {
+  program = Env.get("PROGRAM") else panic("PROGRAM isn't set")
   options = exec.Start {
     input: :terminal,
     output: :terminal,
@@ -25,17 +25,29 @@ fn main() {
     input_permit: exec.any_input(),
   }
 
-  :started(child) = exec.start("{program} 1", options) else panic("it didn't start")
+  started = if is_master {
+    exec.start("{program} --master 1", options)
+  } else {
+    exec.start("{program} 1", options)
+  }
+
+  :started(child) = started else panic("it didn't start")
   terminal = Exec.stream(child, :input) else panic("it has no terminal")
   var screen = tui.Pane.new(80, 24, 0)
   wait_for(terminal, edit screen, "to the shed")
-  terminal.add("\r".bytes)
-  wait_for(terminal, edit screen, "bark 1956")
-  terminal.add("\x1b[C".bytes)
-  wait_for(terminal, edit screen, "bark 1957")
+  for (keys, text) in steps {
+    terminal.add(keys.bytes)
+    wait_for(terminal, edit screen, text)
+  }
+
   terminal.add("q".bytes)
 
   // Read to the end, since it can't end while the terminal's buffer is full.
   while tasks.limit_waits(10s, () => terminal.next()) is not none {}
   if not exec.wait_for_end(child) is :exited(0) { panic("it didn't end cleanly") }
+}
+
+fn main() {
+  play(is_master: false, steps: [("\r", "bark 1956"), ("\x1b[C", "bark 1957")])
+  play(is_master: true, steps: [("\r", "judge it by eye"), ("s", "4 opinions")])
 }
