@@ -79,6 +79,9 @@ pub fn App.overlaps_enough(self) -> Bool {
 
 // What she may see of how the beam in hand matches, where it lies.
 pub fn App.assessment(self) -> Assessment? {
+  // At master level, it takes an opinion on this very date.
+  claim (result is not none) == (@level() is :ordinary or @game.has_opinion(@held, @position()))
+
   // A stray never reads "a strong match".
   claim if result is some(shown) and @held >= @game.puzzle.beams.size { shown.verdict != :strong }
 
@@ -133,6 +136,7 @@ fn undated(game: Game) -> List<Size> {
 
 // Lays every beam over the old end of the record, and picks up the first that's undated.
 fn App.laid_out(valley_number: Int, take game: Game, notice: Notice?) -> App {
+  require notice is none | some(:dated(_))
   claim result.game == old game and result.is_laid_out()
 
   start = game.put_down_position()
@@ -152,6 +156,12 @@ pub spec fn App.is_laid_out(self) -> Bool {
 pub fn App.pick(edit self, step: Int) {
   require not @game.is_chain_dated()
   claim @game == old @game and @positions == old @positions
+
+  // A step down takes the next one in the list.
+  spec listed = undated(old @game)
+  claim if step == 1 and listed.find(old @held) is some(slot) {
+    listed.find(@held) == if slot + 1 < listed.size { slot + 1 } else { 0 }
+  }
 
   choices = undated(@game)
   at = choices.find(@held) else panic("the beam in hand is undated")

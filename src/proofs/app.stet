@@ -74,7 +74,11 @@ fn App.pick_up_next_beam(edit self) {
       choices.size,
     )
 
+    prove choices.has(@held) and choices.has(@game.dated)
+    prove choices.find(@held) is some(from) and choices.find(@game.dated) is some(to) and from != to
+    spec slot = choices.find(@held) else 0
     @pick(1)
+    prove choices.find(@held) == if slot + 1 < choices.size { slot + 1 } else { 0 }
   }
 }
 
