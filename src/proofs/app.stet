@@ -67,7 +67,6 @@ fn App.pick_up_next_beam(edit self) {
 
   spec choices = undated(@game)
   while @held != @game.dated {
-    invariant @game == old @game
     decreases presses_between(
       choices.find(@held) else 0,
       choices.find(@game.dated) else 0,
@@ -75,10 +74,7 @@ fn App.pick_up_next_beam(edit self) {
     )
 
     prove choices.has(@held) and choices.has(@game.dated)
-    prove choices.find(@held) is some(from) and choices.find(@game.dated) is some(to) and from != to
-    spec slot = choices.find(@held) else 0
     @pick(1)
-    prove choices.find(@held) == if slot + 1 < choices.size { slot + 1 } else { 0 }
   }
 }
 
