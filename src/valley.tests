@@ -147,6 +147,14 @@ test "the same number gives the same master valley, which has two strays" {
   expect puzzle.beams.size == 8 and puzzle.strays.size == 2
 }
 
+// Players pass these on too. Valley 1 has the ordinary one's rings, and valley 2 doesn't.
+test "a numbered master valley is what it has always been" {
+  (number, barn_year, stray_widths) = each((1, 1735, [1328, 1340]), (2, 1749, [1188, 1378]))
+  puzzle = puzzle_for(number, :master)
+  expect puzzle.barn_year() == barn_year
+  expect puzzle.strays.map(stray => stray.rings.sum(width => Int(width))) == stray_widths
+}
+
 test "any name but a barn's can be left for a stray" {
   var rng = random.new(1)
   left = List
