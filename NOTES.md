@@ -1,7 +1,10 @@
 # Notes
 
 ## Open questions about the spec
-None.
+- The master level's last screen "comes as now", so it still says "Every beam is dated.", just below
+  the line that names the two strays. Should it say something else there?
+- A stray has at least 52 rings, but one of the valley's own that lacks a ring can have 51, which
+  shows that it's no stray. About one master valley in 200 has such a beam. May a stray have 51?
 
 ## Rules that must always hold
 1. Each ring belongs to exactly one year, and a missing ring shifts all the earlier ones by one.
@@ -24,7 +27,8 @@ None.
     screen.
 12. I can always finish a master valley, even with no opinions left.
 
-The rules on dry years, tool marks and true matches, here and below, speak of the valley's own beams.
+The rules on dry years, tool marks and true matches, here and below, speak of the valley's own
+beams.
 
 ## Other rules
 - The present is 2026, and the living tree has 90 rings.
@@ -56,6 +60,7 @@ The rules on dry years, tool marks and true matches, here and below, speak of th
 ## Other rules at master level
 - The score line reads "?" and "judge it by eye", or "too little overlap to tell". The zoom has no
   = or ✗. The lines on narrow rings stay.
+- The count of opinions left is at the end of the rule above the shed, beside its key.
 - An opinion is for one date. It shows again, free, whenever the beam is back there, and s spends
   nothing there. When the record grows, every opinion lapses, and none is given back.
 - With too little overlap, s spends and reveals nothing, and gives Enter's refusal, even if no
@@ -64,6 +69,7 @@ The rules on dry years, tool marks and true matches, here and below, speak of th
 - Two of the ten beams are strays. Each has 52 to 100 rings, and any tool marks. Every date for one
   is wrong, and is refused and charged as usual. The last screen comes once the valley's own eight
   are dated, and names the strays in order of name.
+- The strays are two real beams of another master valley, so one may lack a ring of its own.
 - Barn beams keep their names, and are never strays. The other seven names, which include the Forge
   joist and the School sill, are shuffled.
 - At its true date, each of the valley's own beams has at least three narrow rings on narrow years

@@ -10,7 +10,6 @@ const living_rings = 90
 const chain_size = 8
 
 // The names of an ordinary valley's beams. Changing their order would change every valley.
-
 const ordinary_sources: [Source; chain_size] = [
   :bridge,
   :chapel,
