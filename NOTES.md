@@ -1,10 +1,10 @@
 # Notes
 
 ## Open questions about the spec
-- The master level's last screen "comes as now", so it still says "Every beam is dated.", just below
-  the line that names the two strays. Should it say something else there?
-- A stray has at least 52 rings, but one of the valley's own that lacks a ring can have 51, which
-  shows that it's no stray. About one master valley in 200 has such a beam. May a stray have 51?
+- The ticket brings beams back only when the record grows. But if I set aside the one beam that can
+  be dated, it never grows, which breaks rules 3 and 12, and rule 14 doesn't let x spare that beam.
+  So x on the last beam that's left brings them all back. Is that enough, or should there be a
+  quicker way to take back a slip of the finger?
 
 ## Rules that must always hold
 1. Each ring belongs to exactly one year, and a missing ring shifts all the earlier ones by one.
@@ -26,6 +26,9 @@
 11. A stray never enters my record or reads "a strong match", and nothing labels it before the last
     screen.
 12. I can always finish a master valley, even with no opinions left.
+13. Setting a beam aside is never a mistake, spends no opinion, and changes nothing in my record.
+14. x treats every beam alike, so it gives me no hint of which are strays, or of the order that they
+    go in.
 
 The rules on dry years, tool marks and true matches, here and below, speak of the valley's own
 beams.
@@ -54,6 +57,13 @@ beams.
 - The same date is the same beam, bark year and mark, or no mark both times. Trying it again gives
   the usual refusal, and is free whatever came between. A free try doesn't use up its one mistake,
   and a new valley starts afresh. There's no limit on mistakes.
+- x sets the beam in hand aside, zoomed in or not, says so under the score, and picks up the next as
+  ↓ does. ↑ and ↓ then pass over it. It keeps its place and tool marks in the shed, faint and with a
+  `-`. Only the zoomed-out screen names the key, and it does nothing away from the workbench.
+- Beams that are set aside all come back when the record grows. They also do when x is pressed on
+  the last one that's left, even if it's the only undated beam. Then that one isn't set aside, the
+  screen says that they all come back, and the next one down is picked up. Each lies where it was
+  left, with its mark and its opinions.
 - Nothing is saved, so q asks first if a beam is dated and the game isn't won. After a win, n starts
   a random valley at the same level, and l one at the other. Neither opens the rules.
 
@@ -68,7 +78,8 @@ beams.
   spent, even if that's 0. In ordinary play, s does nothing.
 - Two of the ten beams are strays. Each has 52 to 100 rings, and any tool marks. Every date for one
   is wrong, and is refused and charged as usual. The last screen comes once the valley's own eight
-  are dated, and names the strays in order of name.
+  are dated, names the strays in order of name, and says "The valley's own beams are all dated."
+- A rare beam of the valley's own has 51 rings, which no stray has. That's allowed.
 - The strays are two real beams of another master valley, so one may lack a ring of its own.
 - Barn beams keep their names, and are never strays. The other seven names, which include the Forge
   joist and the School sill, are shuffled.
