@@ -70,8 +70,13 @@ fn draw_timber(
   frame.put(frame.columns - 1 - from, row, "▆".repeat(from - to + 1), style)
 }
 
+table all_dated(level: Level) -> Str {
+  :ordinary => "Every beam is dated."
+  :master   => "The valley's own beams are all dated."
+}
+
 fn ask_year(edit app: App) {
-  ui.text("Every beam is dated. Barns here went up in the year that their timber was felled.")
+  ui.text("{all_dated(app.level())} Barns here went up in the year that their timber was felled.")
   ui.label("")
   ui.styled_text([
     Run { text: "In what year was the oldest barn built?  ", style: colors.heading },

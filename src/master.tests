@@ -75,6 +75,17 @@ test "an ordinary valley's last screen has no strays" {
   expect not player.date_valley_1().contains("another valley")
 }
 
+test "only an ordinary valley's last screen says that every beam is dated, and both fit" {
+  level: Level = each(:ordinary, :master)
+  var player = player_in(1, level)
+  _ = player.date_valley_1()
+  screen = player.press("1772" + enter)
+  expect screen.contains("Every beam is dated.") == (level is :ordinary)
+  expect screen.contains("The valley's own beams are all dated.") == (level is :master)
+  expect screen.contains("felled.") and screen.contains("✗ Not 1772") and screen.contains("q quit")
+  expect not screen.contains("…")
+}
+
 const hidden = "score   ?  judge it by eye"
 const not_its_date = "✗ That isn't its date."
 
