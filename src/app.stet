@@ -20,6 +20,8 @@ pub type Notice =
   | only_put_down
   | not_its_date
   | no_opinions_left
+  | set_aside(beam: Size)
+  | all_come_back
   | wrong_year(Int)
 
 pub type App {
@@ -29,6 +31,8 @@ pub type App {
   pub readonly held: Size,
   // Each beam stays where it was left, while the player tries another.
   positions: List<Position>,
+  // Whether each beam is set aside.
+  pub readonly is_aside: List<Bool>,
   pub readonly middle_year: Int,
   // While she's zoomed in, this is how many years before the bark the lens is. It's always a year
   // that could be the missing one.
@@ -40,8 +44,9 @@ pub type App {
 }
   claim @positions.size == @game.puzzle.shed_size() and @held < @positions.size
 
-  // While any beam is undated, the one in hand is.
+  // While any beam is undated, the one in hand is. It's never set aside.
   claim @game.is_chain_dated() or not @game.is_dated(@held)
+  claim @is_aside.size == @positions.size and not @is_aside[@held]
 
   // Every beam lies on the record, and a mark or the lens is always between two of its rings.
   claim every n in 0..@positions.size {
@@ -134,6 +139,9 @@ fn undated(game: Game) -> List<Size> {
   in_order_of_name(game.puzzle).filter(beam => not game.is_dated(beam))
 }
 
+// The beams that she can pick up, in the shed's order.
+fn App.choices(self) -> List<Size> { undated(@game).filter(beam => not @is_aside[beam]) }
+
 // Lays every beam over the old end of the record, and picks up the first that's undated.
 fn App.laid_out(valley_number: Int, take game: Game, notice: Notice?) -> App {
   require notice is none | some(:dated(_))
@@ -141,8 +149,9 @@ fn App.laid_out(valley_number: Int, take game: Game, notice: Notice?) -> App {
 
   start = game.put_down_position()
   positions = List.filled(game.puzzle.shed_size(), start)
+  is_aside = List.filled(game.puzzle.shed_size(), false)
   held = undated(game).first() else 0
-  App { valley_number, game, held, positions, middle_year: start.bark_year + 3, notice }
+  App { valley_number, game, held, positions, is_aside, middle_year: start.bark_year + 3, notice }
 }
 
 // No beam is marked, and each shares just the twenty oldest years of the record.
@@ -152,23 +161,41 @@ pub spec fn App.is_laid_out(self) -> Bool {
   }
 }
 
-// Picks up the undated beam that's `step` further down the shed, going around at the ends.
+// Picks up the beam that's `step` further down the shed, going around at the ends. It passes over
+// those that are dated or set aside.
 pub fn App.pick(edit self, step: Int) {
   require not @game.is_chain_dated()
   claim @game == old @game and @positions == old @positions
 
   // A step down takes the next one in the list.
-  spec listed = undated(old @game)
+  spec listed = (old self).choices()
   claim if step == 1 and listed.find(old @held) is some(slot) {
     listed.find(@held) == if slot + 1 < listed.size { slot + 1 } else { 0 }
   }
 
-  choices = undated(@game)
-  at = choices.find(@held) else panic("the beam in hand is undated")
+  choices = @choices()
+  at = choices.find(@held) else panic("the beam in hand is undated, and isn't set aside")
   @held = choices[(at + step).floor_mod(choices.size)]
   @lens = none
   @notice = none
   @follow_beam()
+}
+
+// Sets the beam in hand aside, and picks up the next. If it's the last one left they all come back
+// instead, since she has then ruled out the one that can be dated, and would be stuck.
+pub fn App.set_aside(edit self) {
+  require not @game.is_chain_dated()
+
+  if @choices().size == 1 {
+    @is_aside = List.filled(@is_aside.size, false)
+    @pick(1)
+    @notice = :all_come_back
+  } else {
+    beam = @held
+    @pick(1)
+    @is_aside[beam] = true
+    @notice = :set_aside(beam)
+  }
 }
 
 // The beam stops when its bark ring reaches either end of the record.

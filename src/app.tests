@@ -23,6 +23,13 @@ test "it can still be won after a stray mark, a slide to either end and a wrong 
   expect app.game.is_won and app.game.mistakes == mistakes
 }
 
+test "it can still be won, however many beams she has set aside" {
+  var app = App.in_valley(1, each(:ordinary, :master))
+  for _ in 0..each(1, 7, 9, 10) { app.set_aside() }
+  app.play_to_the_end()
+  expect app.game.is_won and app.game.mistakes == 0
+}
+
 test "dating a beam moves the others to the record's new old end, and clears their marks" {
   var app = App.new(1, small_puzzle())
   app.slide(30)

@@ -1,5 +1,6 @@
 // Types into the view, which a Session runs with no terminal.
 import extra/term_ui as ui
+import extra/tui { Frame }
 import ./app { App }
 import ./puzzle { Level, Source }
 import ./samples { small_puzzle }
@@ -20,12 +21,13 @@ pub fn Player.new(size: (Int, Int) = (80, 24)) -> Player {
   Player { app: App.new(1, small_puzzle()), session: ui.Session.new(size) }
 }
 
-// Returns the text on the screen after these keys are typed.
-pub fn Player.press(edit self, keys: Str) -> Text {
+pub fn Player.frame_after(edit self, keys: Str) -> Frame {
   @session.send_keys(keys)
-  frame = @session.render((edit provider) => with ui.View = edit provider { view.show(edit @app) })
-  frame.text()
+  @session.render((edit provider) => with ui.View = edit provider { view.show(edit @app) })
 }
+
+// Returns the text on the screen after these keys are typed.
+pub fn Player.press(edit self, keys: Str) -> Text { @frame_after(keys).text() }
 
 pub fn player_in(valley: Int, level: Level = :ordinary) -> Player {
   var player = Player.new()

@@ -20,6 +20,7 @@ const wide_keys: List<(Str, Str)> = [
   ("←→", "slide"),
   ("PgUp PgDn", "by ten"),
   ("↑↓", "beam"),
+  ("x", "aside"),
   ("z", "zoom"),
   ("Enter", "date"),
   ("?", "help"),
@@ -101,6 +102,7 @@ fn workbench(edit app: App) {
   if ui.is_pressed(:page_down) { app.slide(10) }
   if ui.is_pressed(:up) { app.pick(-1) }
   if ui.is_pressed(:down) { app.pick(1) }
+  if ui.is_pressed(:char('x')) { app.set_aside() }
   if ui.is_pressed(:char('z')) { app.toggle_zoom() }
   if ui.is_pressed(:char(',')) { app.move_lens(-1) }
   if ui.is_pressed(:char('.')) { app.move_lens(1) }
@@ -178,6 +180,10 @@ fn notice_line(app: App) {
         style: colors.good,
       )
     }
+    some(:set_aside(index)) => {
+      ui.label("The {app.game.puzzle.beam(index).source.title} is set aside.")
+    }
+    some(:all_come_back) => ui.label("That was the last beam left, so they all come back.")
     some(:refused(verdict)) => ui.label("✗ {refusal(verdict)}", style: colors.dry)
     some(:not_its_date) => ui.label("✗ That isn't its date.", style: colors.dry)
     some(:no_opinions_left) => ui.label("✗ No second opinions are left.", style: colors.dry)
@@ -212,6 +218,8 @@ fn draw_shed(edit frame: Frame, app: App) {
       ("✓ {name}{span(beam, beam.truth)}", colors.record)
     } else if index == app.held {
       ("▸ {name}{beam.tool_marks().title}", Style { ..colors.beam, bold: true })
+    } else if app.is_aside[index] {
+      ("- {name}{beam.tool_marks().title}", colors.faint)
     } else {
       ("  {name}{beam.tool_marks().title}", colors.plain)
     }

@@ -49,6 +49,7 @@ pub fn App.play_next_beam(edit self) {
   claim @game.dated == old @game.dated + 1 and @game.mistakes == old @game.mistakes
   claim @game.puzzle == old @game.puzzle and not @game.is_won
 
+  @bring_back_next_beam()
   @pick_up_next_beam()
   truth = copy @beam().truth
   @slide_to(truth.bark_year)
@@ -60,12 +61,19 @@ pub fn App.play_next_beam(edit self) {
   @date()
 }
 
+// The x key. If she has set the next beam aside, she does the same to the rest.
+fn App.bring_back_next_beam(edit self) {
+  require not @game.is_chain_dated()
+
+  while @is_aside[@game.dated] { @set_aside() }
+}
+
 // The ↓ key.
 fn App.pick_up_next_beam(edit self) {
   require not @game.is_chain_dated()
   claim @game == old @game and @held == @game.dated
 
-  spec choices = undated(@game)
+  spec choices = @choices()
   while @held != @game.dated {
     decreases presses_between(
       choices.find(@held) else 0,
