@@ -14,6 +14,7 @@ table Key      | bytes: Str {
   ten_later    | page_down
   previous     | up
   next         | down
+  aside        | "x"
   zoom         | "z"
   lens_earlier | ","
   lens_later   | "."
@@ -27,6 +28,7 @@ data Timber {
   beam: Beam,
   is_stray: Bool = false,
   is_dated: Bool = false,
+  is_aside: Bool = false,
   bark_year: Int = 0,
   blank: Int = 0,
 }
@@ -39,6 +41,8 @@ fn Timber.row(self) -> List<Int?> {
 }
 
 fn Timber.span(self) -> Text { "{@bark_year - @row().size + 1}–{@bark_year}" }
+
+fn Timber.can_be_picked(self) -> Bool { not @is_dated and not @is_aside }
 
 fn Timber.true_blank(self) -> Int { @beam.truth.gap else 0 }
 
@@ -59,6 +63,8 @@ data Model {
   opinions_left: Int = 5,
   // How the refusal begins, if the last key earned one.
   refusal: Text? = none,
+  // What the screen says, if the last key was x.
+  aside_notice: Text? = none,
 }
 
 fn Model.new(puzzle: Puzzle, level: Level) -> Model {
@@ -94,6 +100,7 @@ fn Model.shared_rings(self) -> Int {
 fn Model.lay_out(edit self) {
   start = @first_year() + 19
   for edit timber in @shed {
+    timber.is_aside = false
     if not timber.is_dated { (timber.bark_year, timber.blank) = (start, 0) }
   }
 
@@ -104,6 +111,7 @@ fn Model.lay_out(edit self) {
 fn Model.press(edit self, key: Key) {
   timber = copy @shed[@held]
   @refusal = none
+  @aside_notice = none
   match key {
     :earlier => @slide(-1)
     :later => @slide(1)
@@ -111,6 +119,7 @@ fn Model.press(edit self, key: Key) {
     :ten_later => @slide(10)
     :previous => @pick(-1)
     :next => @pick(1)
+    :aside => @set_aside()
     :zoom => {
       middle = max(min(@shared_years(), timber.beam.rings.size) / 2, 1)
       @lens = if @lens is not none {
@@ -154,8 +163,19 @@ fn Model.pick(edit self, step: Int) {
   @lens = none
   loop {
     @held = (@held + step + @shed.size) % @shed.size
-    if not @shed[@held].is_dated { return }
+    if @shed[@held].can_be_picked() { return }
   }
+}
+
+fn Model.set_aside(edit self) {
+  @shed[@held].is_aside = true
+  @aside_notice = "The {@shed[@held].beam.source.title} is set aside."
+  if not @shed.any(timber => timber.can_be_picked()) {
+    for edit timber in @shed { timber.is_aside = false }
+    @aside_notice = "That was the last beam left, so they all come back."
+  }
+
+  @pick(1)
 }
 
 fn Model.date(edit self, timber: Timber) {
@@ -257,6 +277,7 @@ fn Model.shed_entry(self, slot: Int) -> Text {
     else => "mill-sawn"
   }
 
+  if timber.is_aside { return "- {name} {marks}" }
   if slot == @held { "▸ {name} {marks}" } else { "{name} {marks}" }
 }
 
@@ -270,6 +291,7 @@ fn Model.right_guess(self) -> Guess {
 
 // Returns a key that brings the beam nearer to that date, or none once it's there.
 fn Model.key_toward(self, guess: Guess) -> Key? {
+  if @shed[guess.slot].is_aside { return :aside }
   if @held != guess.slot { return :next }
   timber = @shed[@held]
   off = guess.bark_year - timber.bark_year
@@ -308,6 +330,9 @@ fn Pair.press(edit self, keys: [Key]) {
   expect screen.contains("In what year was the oldest barn built?") == model.is_finished()
   expect screen.contains("another valley") == (model.is_master and model.is_finished())
   if model.is_finished() {
+    expect screen.contains("Every beam is dated.") != model.is_master
+    expect screen.contains("The valley's own beams are all dated.") == model.is_master
+
     // She reads her answer off this list.
     for timber in model.shed {
       expect lines.any(line => line.starts_with("{timber.beam.source.title} {timber.span()} ▆"))
@@ -324,6 +349,7 @@ fn Pair.press(edit self, keys: [Key]) {
 
   expect lines.has(model.score_line())
   if model.refusal is some(words) { expect lines.any(line => line.starts_with(words)) }
+  if model.aside_notice is some(words) { expect lines.has(words) }
   if model.shed[model.held].is_stray { expect not screen.contains("a strong match") }
   count = " " + model.opinions_left.with_noun("opinion", "opinions")
   expect lines.any(line => line.ends_with(count)) == model.is_master
@@ -377,7 +403,7 @@ fn Pair.try_again(edit self, choice: u8, key: Key) {
 }
 
 // Random keys alone would hardly ever find a match, the least overlap that counts, a date that she
-// has tried or her last opinion, so some kinds of step find those for them.
+// has tried, her last opinion or the last beam left, so some kinds of step find those for them.
 type Step =
   | press(Key)
   | hold(Key)
@@ -387,6 +413,7 @@ type Step =
   | date_again(u8)
   | ask_three_years
   | ask_again(u8)
+  | set_several_aside(u8)
 
 type Steps = List<Step> where it.size <= 40
 
@@ -406,6 +433,7 @@ fn play_and_win(number: Int, level: Level, steps: Steps) {
       :date_again(choice) => pair.try_again(choice, :date)
       :ask_three_years => for _ in 0..3 { pair.press([:later, :ask]) }
       :ask_again(choice) => pair.try_again(choice, :ask)
+      :set_several_aside(count) => for _ in 0..count % 11 { pair.press([:aside]) }
     }
   }
 
@@ -438,6 +466,12 @@ test "the model agrees as opinions lapse and run out" {
   lapse: Steps = [:ask_three_years, :press(:zoom), :date_next_beam, :ask_again(0)]
   run_out: Steps = [:press(:next), :press(:zoom), :ask_three_years, :ask_again(4), :ask_again(1)]
   play_and_win(2, :master, lapse + run_out)
+}
+
+test "the model agrees as beams are set aside and come back" {
+  by_growth: Steps = [:set_several_aside(4), :press(:previous), :date_next_beam]
+  by_the_last: Steps = [:ask_three_years, :press(:zoom), :set_several_aside(10), :ask_again(0)]
+  play_and_win(1, each(:ordinary, :master), by_growth + by_the_last + [:set_several_aside(5)])
 }
 
 // At the true year, no slide and no other beam can help, and a mark can only be changed zoomed in.
