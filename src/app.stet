@@ -129,18 +129,60 @@ fn in_order_of_name(puzzle: Puzzle) -> List<Size> {
   shed
 }
 
+// The names strictly rise, so no beam is there twice.
+spec fn is_in_order_of_name(puzzle: Puzzle, beams: [Size]) -> Bool {
+  every slot in 0..beams.size {
+    every above in 0..slot {
+      beams[above] < puzzle.shed_size()
+        and beams[slot] < puzzle.shed_size()
+        and Int(puzzle.beam(beams[above]).source) < Int(puzzle.beam(beams[slot]).source)
+    }
+  }
+}
+
 fn undated(game: Game) -> List<Size> {
   claim every beam in game.dated..game.puzzle.shed_size() { result.has(beam) }
   claim every beam in result { game.dated <= beam < game.puzzle.shed_size() }
-  claim every slot in 0..result.size {
-    every above in 0..slot { result[above] != result[slot] }
-  }
+  claim is_in_order_of_name(game.puzzle, result)
 
   in_order_of_name(game.puzzle).filter(beam => not game.is_dated(beam))
 }
 
 // The beams that she can pick up, in the shed's order.
-fn App.choices(self) -> List<Size> { undated(@game).filter(beam => not @is_aside[beam]) }
+fn App.choices(self) -> List<Size> {
+  claim every beam in 0..@positions.size {
+    if @can_pick(beam) { result.has(beam) }
+  }
+
+  claim every beam in result { @can_pick(beam) }
+  claim is_in_order_of_name(@game.puzzle, result)
+
+  undated(@game).filter(beam => not @is_aside[beam])
+}
+
+pub spec fn App.can_pick(self, beam: Int) -> Bool {
+  @game.dated <= beam < @is_aside.size and not @is_aside[beam]
+}
+
+// Whether the beam in hand is the first that she can pick after `from`, going around the shed. This
+// goes by the names alone, and not by which beams are strays or the order that they're dated in.
+pub spec fn App.holds_next_after(self, from: Size) -> Bool {
+  spec puzzle = @game.puzzle
+  from < puzzle.shed_size() and every beam in 0..puzzle.shed_size() {
+    if @can_pick(beam) {
+      names_between(puzzle.beam(from).source, @beam().source)
+        <= names_between(puzzle.beam(from).source, puzzle.beam(beam).source)
+    }
+  }
+}
+
+spec fn names_between(from: Source, to: Source) -> Int {
+  if Int(from) < Int(to) {
+    Int(to) - Int(from) - 1
+  } else {
+    Int(to) - Int(from) - 1 + Source.all.size
+  }
+}
 
 // Lays every beam over the old end of the record, and picks up the first that's undated.
 fn App.laid_out(valley_number: Int, take game: Game, notice: Notice?) -> App {
@@ -154,9 +196,9 @@ fn App.laid_out(valley_number: Int, take game: Game, notice: Notice?) -> App {
   App { valley_number, game, held, positions, is_aside, middle_year: start.bark_year + 3, notice }
 }
 
-// No beam is marked, and each shares just the twenty oldest years of the record.
+// No beam is marked or set aside, and each shares just the twenty oldest years of the record.
 pub spec fn App.is_laid_out(self) -> Bool {
-  every position in @positions {
+  not @is_aside.has(true) and every position in @positions {
     position.gap is none and position.bark_year == @game.record().first_year() + 19
   }
 }
@@ -165,9 +207,11 @@ pub spec fn App.is_laid_out(self) -> Bool {
 // those that are dated or set aside.
 pub fn App.pick(edit self, step: Int) {
   require not @game.is_chain_dated()
-  claim @game == old @game and @positions == old @positions
+  claim @game == old @game and @positions == old @positions and @is_aside == old @is_aside
+  claim @lens is none
 
   // A step down takes the next one in the list.
+  claim if step == 1 { @holds_next_after(old @held) }
   spec listed = (old self).choices()
   claim if step == 1 and listed.find(old @held) is some(slot) {
     listed.find(@held) == if slot + 1 < listed.size { slot + 1 } else { 0 }
@@ -185,6 +229,19 @@ pub fn App.pick(edit self, step: Int) {
 // instead, since she has then ruled out the one that can be dated, and would be stuck.
 pub fn App.set_aside(edit self) {
   require not @game.is_chain_dated()
+
+  // It's never a mistake, spends no opinion, and changes nothing in the record. No beam moves.
+  claim @game == old @game and @positions == old @positions
+
+  // Every beam is treated alike. All that matters is whether she has another to pick up.
+  spec was = old self
+  spec has_another = any beam in 0..was.positions.size { beam != was.held and was.can_pick(beam) }
+  claim every beam in 0..@positions.size {
+    @is_aside[beam] == (has_another and (beam == was.held or was.is_aside[beam]))
+  }
+
+  claim @notice == if has_another { Notice.set_aside(was.held) } else { Notice.all_come_back }
+  claim @holds_next_after(was.held) and @lens is none
 
   if @choices().size == 1 {
     @is_aside = List.filled(@is_aside.size, false)
@@ -212,6 +269,7 @@ pub fn App.slide(edit self, years: Int) {
 pub spec fn App.moved_only_the_beam_in_hand(self, before: App) -> Bool {
   @game == before.game
     and @held == before.held
+    and @is_aside == before.is_aside
     and every n in 0..@positions.size { n == @held or @positions[n] == before.positions[n] }
 }
 
@@ -269,6 +327,7 @@ pub fn App.date(edit self) {
 
   claim @game.puzzle == was.game.puzzle and @game.opinions == was.game.opinions and not @game.is_won
   claim if is_right { @is_laid_out() } else { @held == was.held and @positions == was.positions }
+  claim is_right or @is_aside == was.is_aside
 
   position = @position()
   if @game.date(@held, position) {
@@ -292,6 +351,7 @@ pub fn App.ask(edit self) {
         == old @game.opinions + [Opinion { beam: @held, position: @position(), dated: @game.dated }]
       and @assessment() is not none)
   claim @held == old @held and @positions == old @positions and @game.mistakes == old @game.mistakes
+  claim @is_aside == old @is_aside
 
   @notice = match @game.ask(@held, @position()) {
     :given => none

@@ -64,13 +64,19 @@ pub fn App.play_next_beam(edit self) {
 // The x key. If she has set the next beam aside, she does the same to the rest.
 fn App.bring_back_next_beam(edit self) {
   require not @game.is_chain_dated()
+  claim @game == old @game and not @is_aside[@game.dated]
 
-  while @is_aside[@game.dated] { @set_aside() }
+  while @is_aside[@game.dated] {
+    decreases @is_aside.count(is_aside => not is_aside)
+
+    @set_aside()
+    if @notice is some(:all_come_back) { return }
+  }
 }
 
 // The ↓ key.
 fn App.pick_up_next_beam(edit self) {
-  require not @game.is_chain_dated()
+  require not @game.is_chain_dated() and not @is_aside[@game.dated]
   claim @game == old @game and @held == @game.dated
 
   spec choices = @choices()
