@@ -15,6 +15,7 @@ It needs a terminal of at least 80 by 24, and opens with the rules.
 | Key | What it does |
 |-|-|
 | ↑ ↓ | Pick a beam. Just one at a time shares the 20 rings with the record that dating takes |
+| x | Set the beam in hand aside, and pick up the next |
 | ← → | Slide it a year, or ten with PgUp and PgDn |
 | z | Zoom in or out |
 | , . | Move the lens, when zoomed in |
@@ -32,6 +33,11 @@ bark ring.
 A wrong date costs one mistake, however often you try it. It's free while it has too little overlap,
 or while the beam lies as the game puts it down: unmarked, with its bark ring on the record's
 twentieth year. Each wrong year for the barn costs one too.
+
+Once you've ruled a beam out, x sets it aside, zoomed in or not, and costs nothing. It stays in the
+shed, faint and with a `-`, and ↑ and ↓ pass over it. They all come back when the record grows, since
+any of them may reach it then. They also all come back if you press x on the last beam that's left,
+each where you left it. So if you set aside the wrong one, keep pressing x.
 
 ## The master level
 There's no score, and the zoom has no = or ✗, so you date the beams by eye. At its true date, each
@@ -68,10 +74,16 @@ Of the game, at both levels:
   the barn costs one each time, and no other move does.
 - Dating twice in a row never costs more than dating once, whether or not the first is accepted.
 - The shed's list has every beam once, strays included. Until the last screen, the one in hand is
-  undated, and its bark ring is on the record.
-- You're never stuck, even with no opinions left. Whatever moves you've made, the moves that the
-  keys stand for can still reach each true year and mark, type the barn's year and win, with no
-  further mistake or crash. That proof stops at the moves: which key makes each is only tested.
+  undated and isn't set aside, and its bark ring is on the record.
+- Setting a beam aside is never a mistake, spends no opinion, moves no beam and changes nothing in
+  the record. When the record grows, every beam comes back.
+- Setting aside treats every beam alike. It sets aside just the one in hand, or brings them all back
+  if there's no other to pick up. Then it takes the next by name that's neither dated nor set aside,
+  as a step down the shed does. That a stray is then drawn like the rest is only tested.
+- You're never stuck, even with no opinions left or the next beam set aside. Whatever moves you've
+  made, the moves that the keys stand for can still reach each true year and mark, type the barn's
+  year and win, with no further mistake or crash. That proof stops at the moves: which key makes
+  each is only tested.
 
 Of the master level:
 - The screen is given a date's score and verdict just if you've spent an opinion on that beam, year

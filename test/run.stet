@@ -49,5 +49,9 @@ fn play(is_master: Bool, steps: [(Str, Str)]) {
 
 fn main() {
   play(is_master: false, steps: [("\r", "bark 1956"), ("\x1b[C", "bark 1957")])
-  play(is_master: true, steps: [("\r", "judge it by eye"), ("s", "4 opinions")])
+  play(is_master: true, steps: [
+    ("\r", "judge it by eye"),
+    ("s", "4 opinions"),
+    ("x", "- Bridge pile"),
+  ])
 }
