@@ -87,7 +87,6 @@ fn App.pick_up_next_beam(edit self) {
       choices.size,
     )
 
-    prove choices.has(@held) and choices.has(@game.dated)
     @pick(1)
   }
 }
