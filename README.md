@@ -52,63 +52,70 @@ The shed has ten beams. Two are strays, which grew in another valley and have no
 look like the rest, and aren't named until you've dated the other eight.
 
 ## What's proved
-Of the rings and the valley, at both levels, leaving out the strays:
+The proofs cover the game's rules and moves. Which key makes each move, and all that's drawn, are
+only tested. So is that the master's screen hides the score, the words, = and ✗, and that it draws a
+stray like any other beam.
+
+Of the valley's own beams, at both levels:
 - Each ring has one year, which no other ring of that beam has. A missing ring moves all the earlier
   ones back a year, and none of the later ones.
-- In every valley, a beam's true date is when its tree really grew. A dry year is narrow or missing
-  in every tree that lived through it, and narrow on the record at every stage. No other year is.
-- A missing year is a dry one, with at least ten rings on each side that the beam shares with the
-  record that it's dated against.
-- The tool marks change in 1810 and 1900, and no undated beam has newer ones than the next to date.
+- A beam's true date is when its tree really grew. A dry year is narrow or missing in every tree
+  that lived through it, and is narrow on the record. No other year is.
+- A missing year is a dry one. When it's the beam's turn to be dated, it shares at least ten rings
+  with the record on each side of that year.
+- The tool marks change in 1810 and 1900. No undated beam has newer marks than the one whose turn
+  it is.
 
 Of the game, at both levels:
-- The score is as it's described above. The verdict beside it changes at 2 and 15 points, and takes
-  20 shared rings.
-- Dating accepts a beam's true position whenever it shares 20 rings with the record, and never
-  another. It accepts no date for a stray, so a stray never gets into the record.
+- The score is as it's described above. With 20 rings on the record, a score of 2 or more is a
+  partial match, and 15 or more is a strong one. With fewer rings, nothing is called a match.
+- A beam's true date is accepted whenever it puts 20 rings on the record. No other date is accepted,
+  so a stray never gets into the record.
 - Each dated beam takes the record back to its own first ring, and changes no year that was there.
-- The game is won only once all of the valley's own beams are dated, and then by just the earliest
-  barn's year.
-- A wrong date is free while it has fewer than 20 rings on the record, or lies as it was put down.
-  The first other try of it costs a mistake, and no later one in that valley does. A wrong year for
-  the barn costs one each time, and no other move does.
+- You win only by dating all of the valley's own beams, and then naming the earliest barn's year.
+- A wrong date is free while it has fewer than 20 rings on the record, or the beam lies as it was
+  put down. Otherwise it costs one mistake, once in that valley. A wrong year for the barn costs one
+  each time. Nothing else is a mistake.
 - Dating twice in a row never costs more than dating once, whether or not the first is accepted.
-- The shed's list has every beam once, strays included. Until the last screen, the one in hand is
+- The shed lists every beam once, strays included. Until the last screen, the beam in hand is
   undated and isn't set aside, and its bark ring is on the record.
 - Setting a beam aside is never a mistake, spends no opinion, moves no beam and changes nothing in
   the record. When the record grows, every beam comes back.
-- Setting aside treats every beam alike. It sets aside just the one in hand, or brings them all back
-  if there's no other to pick up. Then it takes the next by name that's neither dated nor set aside,
-  as a step down the shed does. That a stray is then drawn like the rest is only tested.
-- You're never stuck, even with no opinions left or the next beam set aside. Whatever moves you've
-  made, the moves that the keys stand for can still reach each true year and mark, type the barn's
-  year and win, with no further mistake or crash. That proof stops at the moves: which key makes
-  each is only tested.
+- Setting aside treats every beam alike. Only the one in hand is set aside, and if it's the last one
+  left they all come back instead. You then hold the next one down the shed that's neither dated nor
+  set aside.
+- You're never stuck. Whatever you've done, there are still moves that win with no further mistake
+  and no crash, even with no opinions left or the right beam set aside. That doesn't prove that you
+  can find the dates by eye. The next section has the clues that you can count on.
 
 Of the master level:
-- The screen is given a date's score and verdict just if you've spent an opinion on that beam, year
-  and mark since the record last grew. No refusal carries more of the verdict than too little
-  overlap. That the screen then leaves out the score, the words, = and ✗ is only tested.
-- You never get more than five opinions in a valley. Asking spends one just if the date has enough
-  overlap, has no opinion yet and one is left, and it's never a mistake. When the record grows every
+- A date's score and words are available exactly when you've spent an opinion on that beam, year and
+  mark since the record last grew. A refusal may say that the overlap is too little, but never how
+  well the rings match.
+- You never get more than five opinions in a valley, and asking is never a mistake. Asking spends
+  one only if the date has enough overlap and has no opinion yet. When the record grows every
   opinion lapses, and none is given back.
-- A master valley has two strays, and an ordinary one has none. The verdict that the screen is given
-  for a stray is never "a strong match".
+- A master valley has two strays, and an ordinary one has none. No opinion calls a stray a strong
+  match.
 
 ## What's checked on each puzzle
-These are checked before a puzzle is offered, and the proof is that no other kind gets through.
+Each puzzle is checked before it's offered, and it's proved that none gets through without these.
+The valley's own beams are checked against the record as it stands at their turn.
 - A chain of overlapping beams, each from a different place, leads back to a barn.
-- Each beam's true match outscores every other year and mark, on the record that it's dated against.
-- The true match is "a strong match" there. A beam that lacks a ring partly matches at its true year
-  or the one before, and isn't strong at either until it's marked.
-- At master level, each of those beams has at least three narrow rings on narrow years at its true
-  date, on the record that it's dated against.
+- Each beam's true match outscores every other year and mark, and is "a strong match".
+- Until it's marked, a beam that lacks a ring partly matches at its true year or the one before, and
+  isn't strong at either.
+- At master level, each beam has at least three narrow rings on narrow years at its true date, once
+  any missing ring is marked.
 - A stray has 52 to 100 rings and a name of its own, which isn't a barn's. No year or mark of it is
   "a strong match" on the record at any stage.
 
 So the words beside the score are only hints. A near miss can be strong too, and the true year can
 read "no match" while the mark is wrong. A beam's scores before its turn aren't checked at all, so
 it may read "part of it matches" by luck, at a year that's wrong. So may a stray.
+
+The narrow rings are only hints too. Three or more can line up at a wrong date, and fewer at the
+true year of a beam whose missing ring isn't marked yet.
 
 ## What's only tested
 - That a valley's number soon leads to a puzzle that passes the check, and always to the same one.
