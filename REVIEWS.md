@@ -24,3 +24,40 @@
 3. README.md says that a beam's scores aren't checked before its turn. In valley 51787, the Holt Barn
    tie beam (really 1810) scores 14 at 1964 with 1956 marked, and the refusal asks "is a ring missing?".
    That's one short of "a strong match". No valley that was tried reaches 15, but nothing prevents it.
+
+## 2027-01-07, at 6c05282: one small bug
+
+**Bug: Backspace doesn't erase on a terminal that sends it as Ctrl-H.**
+- Input: a terminal whose Backspace sends the byte 8, with `stty erase ^H` to match, as on a VT100.
+  In valley 1, date all eight beams, type 1736, and then press Backspace, 5 and Enter.
+- Right answer: a win at 1735 with 0 mistakes, since that screen says "Backspace erase".
+- What it did: 1736 stayed, and Enter said "Not 1736." and cost a mistake. Delete, Esc and Ctrl-U
+  don't erase either, so the only way to clear a typo is to pay for it. A Backspace that sends the
+  byte 127, as most do, works.
+
+**Tried**, where the review above didn't look
+- Won 16 valleys with a script that knew only what the built program drew, at both levels and four
+  sizes, going on with n and l. It checked the zoomed-out bars and lines, the score, = and ✗ against
+  the zoom's widths. All agreed, and no game had a mistake.
+- Sent four signals, Ctrl-C, and Ctrl-Z with a resize before `fg`. The terminal was always put back.
+  Tried pastes, keypad Enter, typing ahead, 40,000 keys at once, NO_COLOR, other TERMs and no terminal.
+- Invented master valleys 91,000 to 99,999. Each had ten beams, and three of its own lacked a ring,
+  never the first. The slowest took 0.7 s. Master valleys 1 to 200 have the ordinary one's beams
+  exactly when those are fair by eye.
+
+**For the owner to decide.** The three above are still open. No rule forbids these either.
+
+4. The narrow rings that line up can all be off the screen. At 80 columns in `--master 86`, date the
+   Holt Barn tie beam at 1981. Slide the Tithe Barn purlin to 2026, and back to its true 1941. Not one
+   line shows, though three do if she comes from the left. After such a sweep, fewer than three show
+   for some beam in 183 of 200 valleys. Should the chart keep the shared years in view?
+5. A forgotten mark can be out of sight, and cost a mistake at the right year. In `--master 1`, slide
+   the Holt Barn tie beam to its true 1986, mark 1915, which is before the record, and zoom out. The
+   chart is just as it is unmarked, and Enter says "That isn't its date." In valley 1, a mark at 1893
+   gets "look where the rings clash", though it causes no clash. Should the score line name the mark?
+6. README.md says that a near miss can be strong, and that's usual: in 198 of 200 ordinary valleys, a
+   mark on the wrong dry year reads "a strong match". In valley 1, date the Holt Barn tie beam at 1986.
+   The Inn mantel at 1927 is then strong at 17 with 1915 marked, and Enter costs a mistake. The true
+   1904 scores 29. Should the rules page say that strong isn't always right?
+7. A doubled Enter on the rules page can cost a mistake. In valley 1, press →, ? and Enter twice. The
+   first closes the rules, and the second dates the beam where it lies. Should that one be free?
