@@ -360,7 +360,19 @@ pub fn App.ask(edit self) {
   }
 }
 
+// Whether the beam in hand has this ring on the record, and it's among the newest 70 that it has.
+spec fn App.has_to_show(self, ring: Size) -> Bool {
+  ring < 70
+    and ring < @beam().rings.size
+    and @position().year_of(ring) >= @game.record().first_year()
+}
+
 fn App.follow_beam(edit self) {
+  // The years that she needs are on the chart, which has 73 on the smallest screen.
+  claim every ring in 0..70 {
+    if @has_to_show(ring) { 0 <= @position().year_of(ring) - (@middle_year - 73 / 2) < 73 }
+  }
+
   bark_year = @position().bark_year
   @middle_year = @middle_year.clamp(bark_year - room_after, bark_year + room_before)
 }

@@ -97,6 +97,18 @@ fn Model.shared_rings(self) -> Int {
   @shed[@held].row().first_items(@shared_years()).count(slot => slot is not none)
 }
 
+// The years in which both the record and the beam in hand have a ring, newest first.
+fn Model.years_in_common(self) -> List<Int> {
+  timber = @shed[@held]
+  var years = List<Int>()
+  for age, slot in timber.row() {
+    year = timber.bark_year - age
+    if slot is not none and @record.has(year) { years.push(year) }
+  }
+
+  years
+}
+
 fn Model.lay_out(edit self) {
   start = @first_year() + 19
   for edit timber in @shed {
@@ -368,6 +380,11 @@ fn Pair.press(edit self, keys: [Key]) {
   chart = read_chart(screen, is_zoomed: model.lens is not none)
   expect chart.years.any(drawn => drawn.year == bark_year - (model.lens else 0))
   for drawn in chart.years { expect drawn == model.drawn_in(drawn.year, chart.bar_rows) }
+  if model.lens is none {
+    for year in model.years_in_common().first_items(70) {
+      expect chart.years.any(drawn => drawn.year == year)
+    }
+  }
 }
 
 fn Pair.lay(edit self, guess: Guess) {
