@@ -29,6 +29,8 @@
 13. Setting a beam aside is never a mistake, spends no opinion, and changes nothing in my record.
 14. x treats every beam alike, so it gives me no hint of which are strays, or of the order that they
     go in.
+15. Zoomed out, I can always see the years that my beam shares with the record, or at least the
+    newest 70.
 
 The rules on dry years, tool marks and true matches, here and below, speak of the valley's own
 beams.
@@ -40,6 +42,8 @@ beams.
   a dry one that's already on the record, with at least ten shared rings on each side.
 - A beam can have one mark at most. Marking another year moves it, and it slides with the beam.
 - Picking a beam zooms out. On the last screen, ? no longer shows the rules.
+- The record stays still while a beam slides, except as far as it takes to keep rule 15, and to keep
+  the bark ring between 12 years before the chart's middle and 34 after it.
 - A beam's bark ring can't be slid off either end of the record.
 - Where a beam overlaps the record, the record keeps its own widths. They aren't averaged.
 - A score of 15 is "a strong match", and one of 2 is "part of it matches". Every true match is

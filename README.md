@@ -25,6 +25,9 @@ It needs a terminal of at least 80 by 24, and opens with the rules.
 | n l | After a win, deal a valley at the same level, or at the other |
 | ? q | Show the rules, or quit |
 
+Zoomed out, the chart shows every year that the beam shares with the record. If they're more than
+70, it shows at least the newest 70.
+
 A position scores 1 for each ring whose width is within 3 of the record's. It loses 1 for each other
 ring on the record, and 1 for a mark. It has enough overlap once 20 of the beam's rings lie on the
 record. A marked year has no ring, so it doesn't count. A barn was built in the year of its beam's
@@ -84,6 +87,9 @@ Of the game, at both levels:
 - Setting aside treats every beam alike. Only the one in hand is set aside, and if it's the last one
   left they all come back instead. You then hold the next one down the shed that's neither dated nor
   set aside.
+- Wherever the chart was, scrolling it to the beam in hand brings in every year in which that beam
+  has a ring on the record, or at least the newest 70. That it's scrolled before each screen is
+  drawn, and no further than it has to be, is only tested.
 - You're never stuck. Whatever you've done, there are still moves that win with no further mistake
   and no crash, even with no opinions left or the right beam set aside. That doesn't prove that you
   can find the dates by eye. The next section has the clues that you can count on.

@@ -11,6 +11,10 @@ import ./valley
 const room_before = 12
 const room_after = 34
 
+// The chart also scrolls to show the rings that the beam shares with the record, up to this many.
+// With a mark and `room_after`, they just fit the smallest screen.
+const rings_kept_in_view = 70
+
 pub const year_digits = 4
 
 // What came of the player's last move.
@@ -222,7 +226,6 @@ pub fn App.pick(edit self, step: Int) {
   @held = choices[(at + step).floor_mod(choices.size)]
   @lens = none
   @notice = none
-  @follow_beam()
 }
 
 // Sets the beam in hand aside, and picks up the next. If it's the last one left they all come back
@@ -263,7 +266,6 @@ pub fn App.slide(edit self, years: Int) {
   edit position = @positions[@held]
   position.bark_year = (position.bark_year + years).clamp(first_year, present)
   @notice = none
-  @follow_beam()
 }
 
 pub spec fn App.moved_only_the_beam_in_hand(self, before: App) -> Bool {
@@ -361,20 +363,30 @@ pub fn App.ask(edit self) {
 }
 
 // Whether the beam in hand has this ring on the record, and it's among the newest 70 that it has.
-spec fn App.has_to_show(self, ring: Size) -> Bool {
+pub spec fn App.has_to_show(self, ring: Size) -> Bool {
   ring < 70
     and ring < @beam().rings.size
     and @position().year_of(ring) >= @game.record().first_year()
 }
 
-fn App.follow_beam(edit self) {
-  // The years that she needs are on the chart, which has 73 on the smallest screen.
+// Scrolls a zoomed-out chart that's `years` wide, as little as it can. So calling it again changes
+// nothing.
+pub fn App.follow_beam(edit self, years: Size) {
+  require years >= 73
+  claim identical(self, App { ..old self, middle_year: @middle_year })
+
+  // The years that she needs are on the chart, wherever it was before.
   claim every ring in 0..70 {
-    if @has_to_show(ring) { 0 <= @position().year_of(ring) - (@middle_year - 73 / 2) < 73 }
+    if @has_to_show(ring) {
+      0 <= @position().year_of(ring) - (@middle_year - years / 2) < years
+    }
   }
 
-  bark_year = @position().bark_year
-  @middle_year = @middle_year.clamp(bark_year - room_after, bark_year + room_before)
+  position = @position()
+  innermost = min(@beam().rings.size, rings_kept_in_view) - 1
+  oldest = max(position.year_of(innermost), @game.record().first_year())
+  latest_middle = min(position.bark_year + room_before, oldest + years / 2)
+  @middle_year = @middle_year.clamp(position.bark_year - room_after, latest_middle)
 }
 
 pub fn App.type_digit(edit self, digit: Char) {

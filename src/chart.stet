@@ -28,13 +28,16 @@ data Band { top: Int, rows: Int }
 
 fn Band.end(self) -> Int { @top + @rows }
 
+// How many years the zoomed-out chart has room for.
+pub fn wide_years(columns: Int) -> Int { columns - gutter }
+
 pub fn draw_wide(edit frame: Frame, scene: Scene, middle_year: Int) {
   rows = min((frame.rows - wide_text_rows) / 2, max_bar_rows)
   upper = Band { top: 1, rows }
   lower = Band { top: upper.end() + 1, rows }
   draw_labels(edit frame, upper, lower)
 
-  years = frame.columns - gutter
+  years = wide_years(frame.columns)
   first_year = middle_year - years / 2
   for offset in 0..years {
     year = Year.of(first_year + offset) else continue

@@ -37,14 +37,14 @@ const close_keys: List<(Str, Str)> = [
   ("q", "quit"),
 ]
 
-// This runs again after every key, so it changes the state only inside a handler.
+// This runs several times after every key, so only a handler may make a move.
 pub fn show(edit app: App) {
   ui.with_size((columns, rows) => {
     if columns < min_columns or rows < min_rows {
       ui.text("Make the terminal at least {min_columns} by {min_rows}, or press q to quit.")
     } else {
       title(app)
-      page(edit app)
+      page(edit app, columns)
     }
   })
 
@@ -55,7 +55,7 @@ pub fn show(edit app: App) {
   if app.is_confirming_quit { quit_dialog(edit app) }
 }
 
-fn page(edit app: App) {
+fn page(edit app: App, columns: Size) {
   if app.is_reading_help {
     help.show(app.level())
     if ui.is_pressed(:enter) or ui.is_pressed(:escape) or ui.is_pressed(:char('?')) {
@@ -64,7 +64,7 @@ fn page(edit app: App) {
   } else if app.game.is_chain_dated() {
     ending.show(edit app)
   } else {
-    workbench(edit app)
+    workbench(edit app, columns)
   }
 }
 
@@ -77,7 +77,10 @@ fn quit_dialog(edit app: App) {
   })
 }
 
-fn workbench(edit app: App) {
+fn workbench(edit app: App, columns: Size) {
+  // This is safe to repeat, and here it comes after every kind of move, and after a resize.
+  app.follow_beam(chart.wide_years(columns))
+
   ui.canvas(height: :fixed(1), (edit frame) => chart.draw_overview(edit frame, scene(app)))
   ui.canvas(height: :at_most(chart.max_rows), (edit frame) => match app.lens {
     none => chart.draw_wide(edit frame, scene(app), app.middle_year)
