@@ -42,6 +42,10 @@ fn Timber.row(self) -> List<Int?> {
 
 fn Timber.span(self) -> Text { "{@bark_year - @row().size + 1}–{@bark_year}" }
 
+fn Timber.marked_year(self) -> Int? {
+  if @blank > 0 { @bark_year - @blank } else { none }
+}
+
 fn Timber.can_be_picked(self) -> Bool { not @is_dated and not @is_aside }
 
 fn Timber.true_blank(self) -> Int { @beam.truth.gap else 0 }
@@ -207,7 +211,11 @@ fn Model.date(edit self, timber: Timber) {
       @paid_for.add(guess)
       @refusal = match @score() {
         _ if @is_master => "✗ That isn't its date."
-        score if score >= 15 => "✗ Close, but not the true match."
+        score if score >= 15 => "✗ Close, but not the true match. Zoom in, and "
+          + match timber.marked_year() {
+            some(year) => "check the mark at {year}."
+            none => "look where the rings clash."
+          }
         score if score >= 2 => "✗ Only part of it matches."
         else => "✗ The rings don't match here."
       }
@@ -249,7 +257,8 @@ fn Model.score_line(self) -> Text {
   }
 
   shown = if @shows_score() { "{score}" } else { "?" }
-  "{timber.beam.source.title} at {timber.span()} score {shown} {words}"
+  mark = timber.marked_year().map(year => " ∅ {year}") else ""
+  "{timber.beam.source.title} at {timber.span()} score {shown} {words}{mark}"
 }
 
 // What the chart should have for this year. The widest ring, 32, fills a bar's rows.
@@ -268,7 +277,7 @@ fn Model.drawn_in(self, year: Int, bar_rows: Int) -> Drawn {
     }
 
     if width > 0 { between.push("{width}") }
-    if timber.blank > 0 and year == timber.bark_year - timber.blank { between.push("∅") }
+    if timber.marked_year() == year { between.push("∅") }
   }
 
   Drawn {
@@ -410,6 +419,13 @@ fn Model.guess_near_old_end(self, choice: u8) -> Guess {
   Guess { slot: @held, bark_year: @first_year() + years - 1, blank }
 }
 
+// Returns the next beam's true year, with a mark on any of its rings or none.
+fn Model.guess_with_any_mark(self, choice: u8) -> Guess {
+  guess = @right_guess()
+  rings = @shed[guess.slot].beam.rings.size
+  Guess { ..guess, blank: rings - 1 - choice % rings }
+}
+
 // Goes back to one of her earlier dates and presses the key, if any was for a beam that's still
 // undated.
 fn Pair.try_again(edit self, choice: u8, key: Key) {
@@ -419,14 +435,16 @@ fn Pair.try_again(edit self, choice: u8, key: Key) {
   @press([key])
 }
 
-// Random keys alone would hardly ever find a match, the least overlap that counts, a date that she
-// has tried, her last opinion or the last beam left, so some kinds of step find those for them.
+// Random keys alone would hardly ever find a match, a near miss, the least overlap that counts, a
+// date that she has tried, her last opinion or the last beam left, so some kinds of step find those
+// for them.
 type Step =
   | press(Key)
   | hold(Key)
   | lay_next_beam
   | date_next_beam
   | date_near_old_end(u8)
+  | date_with_any_mark(u8)
   | date_again(u8)
   | ask_three_years
   | ask_again(u8)
@@ -447,6 +465,7 @@ fn play_and_win(number: Int, level: Level, steps: Steps) {
       :lay_next_beam => pair.lay(pair.model.right_guess())
       :date_next_beam => pair.date(pair.model.right_guess())
       :date_near_old_end(choice) => pair.date(pair.model.guess_near_old_end(choice))
+      :date_with_any_mark(choice) => pair.date(pair.model.guess_with_any_mark(choice))
       :date_again(choice) => pair.try_again(choice, :date)
       :ask_three_years => for _ in 0..3 { pair.press([:later, :ask]) }
       :ask_again(choice) => pair.try_again(choice, :ask)
@@ -489,6 +508,11 @@ test "the model agrees as beams are set aside and come back" {
   by_growth: Steps = [:set_several_aside(4), :press(:previous), :date_next_beam]
   by_the_last: Steps = [:ask_three_years, :press(:zoom), :set_several_aside(10), :ask_again(0)]
   play_and_win(1, each(:ordinary, :master), by_growth + by_the_last + [:set_several_aside(5)])
+}
+
+test "the model agrees on marks that are off the chart, on it and by the bark" {
+  marks: Steps = [:date_with_any_mark(0), :date_with_any_mark(60), :date_with_any_mark(92)]
+  play_and_win(1, each(:ordinary, :master), marks + [:press(:zoom), :press(:ask), :press(:next)])
 }
 
 // At the true year, no slide and no other beam can help, and a mark can only be changed zoomed in.
