@@ -31,6 +31,7 @@
     go in.
 15. Zoomed out, I can always see the years that my beam shares with the record, or at least the
     newest 70.
+16. While my beam has a mark, the screen names its year.
 
 The rules on dry years, tool marks and true matches, here and below, speak of the valley's own
 beams.
@@ -51,8 +52,9 @@ beams.
   and partly matches at one of the two. The other can read "no match", and the rules page says so.
 - A beam may partly match by luck before its turn. No puzzle is refused for that.
 - A refusal gives away no more than the score. If the overlap is enough, it suggests zooming in,
-  since only the mark may be wrong. At master level it says only "That isn't its date.", even after
-  an opinion. But where the beam was put down, it says to slide it first at either level.
+  since only the mark may be wrong. For a marked date that's strong, it says to check the mark, and
+  names its year. At master level it says only "That isn't its date.", even after an opinion. But
+  where the beam was put down, it says to slide it first at either level.
 - No two beams come from the same place. The shed lists them by name, which gives no hint of their
   order.
 - Beams felled from 1900 are mill-sawn, those from 1810 pit-sawn, and older ones axe-hewn.

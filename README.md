@@ -26,7 +26,8 @@ It needs a terminal of at least 80 by 24, and opens with the rules.
 | ? q | Show the rules, or quit |
 
 Zoomed out, the chart shows every year that the beam shares with the record. If they're more than
-70, it shows at least the newest 70.
+70, it shows at least the newest 70. While the beam has a mark, the score line ends with its year, as
+`∅ 1915`, at both levels and zoomed in or not.
 
 A position scores 1 for each ring whose width is within 3 of the record's. It loses 1 for each other
 ring on the record, and 1 for a mark. It has enough overlap once 20 of the beam's rings lie on the

@@ -165,10 +165,13 @@ fn score_line(app: App) {
     none => ("?", verdict_look(:too_short))
   }
 
+  // The chart may not reach the mark.
+  mark = position.missing_year().map(year => "  ∅ {year}") else ""
   ui.styled_text([
     Run { text: "{beam.source.title} at {span(beam, position)}".pad_end(34), style: colors.beam },
     Run { text: "score " + score.pad_start(3) + "  " },
     Run { text: words, style },
+    Run { text: mark, style: colors.heading },
   ])
 }
 
@@ -187,7 +190,9 @@ fn notice_line(app: App) {
       ui.label("The {app.game.puzzle.beam(index).source.title} is set aside.")
     }
     some(:all_come_back) => ui.label("That was the last beam left, so they all come back.")
-    some(:refused(verdict)) => ui.label("✗ {refusal(verdict)}", style: colors.dry)
+    some(:refused(verdict)) => {
+      ui.label("✗ {refusal(verdict, app.position().missing_year())}", style: colors.dry)
+    }
     some(:not_its_date) => ui.label("✗ That isn't its date.", style: colors.dry)
     some(:no_opinions_left) => ui.label("✗ No second opinions are left.", style: colors.dry)
     some(:only_put_down) => ui.label(
@@ -199,11 +204,14 @@ fn notice_line(app: App) {
 
 // This says no more than the score does, so a wrong date doesn't buy a clue. Even a poor score can
 // be the true year's, if the mark is wrong.
-fn refusal(verdict: Verdict) -> Text {
+fn refusal(verdict: Verdict, marked_year: Int?) -> Text {
   match verdict {
     :too_short => "A beam has to share at least {min_overlap} rings with the record."
     :poor => "The rings don't match here. Slide on, try another beam, or zoom in to see why."
     :promising => "Only part of it matches. Zoom in: is a ring missing?"
+    :strong if marked_year is some(year) => {
+      "Close, but not the true match. Zoom in, and check the mark at {year}."
+    }
     :strong => "Close, but not the true match. Zoom in, and look where the rings clash."
   }
 }

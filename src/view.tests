@@ -98,6 +98,12 @@ test "a mark in the wrong year is close, and marking another year moves it" {
   expect player.press(step + "m" + enter).contains("✓ Mill lintel")
 }
 
+// Random play hardly ever finds such a date.
+test "a date that's strong but wrong, and has no mark, sends her to look for the clash" {
+  expect refusal(:strong, none)
+    == "Close, but not the true match. Zoom in, and look where the rings clash."
+}
+
 test "m again takes the mark away, and it does nothing unless she's zoomed in" {
   expect screen_after(mill_zoomed + each("mm", "zm")).contains("Mill lintel at 1941–2000")
 }
