@@ -510,6 +510,12 @@ test "the model agrees as beams are set aside and come back" {
   play_and_win(1, each(:ordinary, :master), by_growth + by_the_last + [:set_several_aside(5)])
 }
 
+test "the model agrees as the chart scrolls" {
+  play_and_win(0, :ordinary, [:lay_next_beam, :hold(:ten_later)])
+  slide_back: Steps = [:ask_again(0), :press(:ten_earlier)]
+  play_and_win(2, :master, [:press(:date), :date_next_beam, :date_next_beam] + slide_back)
+}
+
 test "the model agrees on marks that are off the chart, on it and by the bark" {
   marks: Steps = [:date_with_any_mark(0), :date_with_any_mark(60), :date_with_any_mark(92)]
   play_and_win(1, each(:ordinary, :master), marks + [:press(:zoom), :press(:ask), :press(:next)])
