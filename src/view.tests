@@ -1,5 +1,5 @@
 import ./player { Player, down, enter, left, page_down, page_up, player_in, right, up }
-import ./puzzle { Puzzle }
+import ./puzzle { Puzzle, Source }
 import ./samples { barn, living_tree }
 
 fn screen_after(keys: Str) -> Text {
@@ -136,6 +136,31 @@ test "the year can't be named before then" {
 test "a year has four digits, which can be erased, and part of one isn't an answer" {
   expect screen_after(both_dated + "\x7f19x657\x7f").contains("built?  196_")
   expect screen_after(both_dated + each("", "196") + enter).contains("0 mistakes")
+}
+
+test "Backspace erases whether it's sent as byte 127 or as Ctrl-H, and a plain h doesn't" {
+  var player = player_in(1)
+  dates: List<(Source, Int, Int?)> = [
+    (:holt_barn, 1986, none),
+    (:inn, 1927, 1904),
+    (:mill, 1902, none),
+    (:granary, 1880, none),
+    (:chapel, 1821, 1811),
+    (:crag_barn, 1782, 1771),
+    (:bridge, 1771, none),
+    (:tithe_barn, 1735, none),
+  ]
+  for (source, bark_year, mark) in dates {
+    _ = player.lay(source, bark_year, mark)
+    _ = player.press(enter)
+  }
+
+  asked = player.press("")
+  expect asked.contains("built?  ____") and player.press("\x08") == asked
+  erased = player.press("1746\x7f\x08")
+  expect erased.contains("built?  17__") and player.press("h") == erased
+  won = player.press("35" + enter)
+  expect won.contains("The oldest barn was built in 1735.") and won.contains(" 0 mistakes")
 }
 
 test "a wrong year is a mistake, and the right one wins" {
