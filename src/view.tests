@@ -163,6 +163,25 @@ test "Backspace erases whether it's sent as byte 127 or as Ctrl-H, and a plain h
   expect won.contains("The oldest barn was built in 1735.") and won.contains(" 0 mistakes")
 }
 
+test "of all the bytes that a key can send, a digit types and either Backspace erases one digit" {
+  var player = Player.new()
+  _ = player.press(both_dated)
+  typed = each("", "1", "196", "1966")
+  for byte in u8(0)..128 {
+    // Ctrl-C, Enter, Ctrl-Z and q have other jobs.
+    if byte is 3 | '\n' | '\r' | 26 | 'q' { continue }
+    expected = match byte {
+      8 | 127 => "{typed.first_bytes(max(typed.size - 1, 0))}"
+      '0'..='9' => "{"{typed}{Char(byte)}".first_bytes(4)}"
+      else => "{typed}"
+    }
+
+    _ = player.press("\x7f".repeat(4) + typed)
+    screen = player.press("{Char(byte)}")
+    expect screen.contains("built?  {expected.pad_end(4, '_')}") and screen.contains(" 0 mistakes")
+  }
+}
+
 test "a wrong year is a mistake, and the right one wins" {
   var player = Player.new()
   wrong = player.press(both_dated + "1915" + enter)
