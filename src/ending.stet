@@ -93,7 +93,8 @@ fn ask_year(edit app: App) {
     if ui.is_pressed(:char(digit)) { app.type_digit(digit) }
   }
 
-  if ui.is_pressed(:backspace) { app.erase_digit() }
+  // Some terminals send Backspace as Ctrl-H.
+  if ui.is_pressed(:backspace) or ui.is_pressed(:char('h'), mods: :ctrl) { app.erase_digit() }
   if ui.is_pressed(:enter) { app.name_year() }
 }
 
