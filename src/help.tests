@@ -1,0 +1,29 @@
+// What the rules pages tell her, beside what then happens in the game.
+import ./chart_reader { read_chart }
+import ./player { Player, enter, player_in }
+
+// Opens the rules, checks that they fit and closes them. Returns their words on one line.
+fn Player.read_rules(edit self) -> Text {
+  page = @press("?")
+  expect not page.contains("…") and page.lines().last() == "Enter to the shed  q quit"
+  _ = @press("?")
+  page.words().list().join(" ")
+}
+
+fn count_lined_up(screen: Str) -> Int {
+  read_chart(screen, is_zoomed: false).years.count(drawn => drawn.between == "┃")
+}
+
+const fewer_may_line_up = "Until it's marked, fewer than three may line up."
+
+test "the master's page warns that fewer than three rings may line up until the mark is made" {
+  var player = player_in(5, :master)
+  _ = player.lay(:tithe_barn, 1989)
+  expect player.mistakes_after_enter() == 0
+  expect count_lined_up(player.lay(:bridge, 1930)) == 2
+  expect count_lined_up(player.lay(:bridge, 1930, 1915)) == 4
+
+  rules = player.read_rules()
+  expect rules.contains("back a year. {fewer_may_line_up} Ask ")
+  expect rules.ends_with("Date the other eight to finish. Enter to the shed q quit")
+}
