@@ -27,3 +27,22 @@ test "the master's page warns that fewer than three rings may line up until the 
   expect rules.contains("back a year. {fewer_may_line_up} Ask ")
   expect rules.ends_with("Date the other eight to finish. Enter to the shed q quit")
 }
+
+test "in any master valley, three lines show at each true year, unless the page says why not" (
+  number: Int,
+) {
+  set_time_limit(120s)
+  run_as_written()
+  var player = player_in(number, :master)
+  is_warned = player.read_rules().contains(fewer_may_line_up)
+  for beam in copy player.app.game.puzzle.beams {
+    // She may come to it from the far end of the record.
+    _ = player.lay(beam.source, 2026)
+    unmarked = player.lay(beam.source, beam.truth.bark_year)
+    expect count_lined_up(unmarked) >= 3 or (beam.truth.gap is not none and is_warned)
+
+    marked = player.lay(beam.source, beam.truth.bark_year, beam.truth.missing_year())
+    expect count_lined_up(marked) >= 3
+    expect player.mistakes_after_enter() == 0
+  }
+}
