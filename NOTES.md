@@ -91,6 +91,7 @@ beams.
 - Barn beams keep their names, and are never strays. The other seven names, which include the Forge
   joist and the School sill, are shuffled.
 - At its true date, each of the valley's own beams has at least three narrow rings on narrow years
-  of the record that it's dated against. A missing ring isn't one of them.
+  of the record that it's dated against. A missing ring isn't one of them. Until it's marked, fewer
+  may line up, and the rules page says so.
 - Master valley N has ordinary valley N's living tree and beams if they pass that check, and
   otherwise others. A number always gives the same master valley, within about a second.

@@ -61,7 +61,8 @@ fn master_rules() {
     "Zoom",
     "If the newer rings line up but the older ones all lie a year too late, the tree grew no "
       + "ring in a dry year. Find the narrow year of the record where the widths stop agreeing, "
-      + "and mark it. That moves all the earlier rings back a year.",
+      + "and mark it. That moves all the earlier rings back a year. "
+      + "Until it's marked, fewer than three may line up.",
   )
   step(
     "Ask",
