@@ -46,3 +46,20 @@ test "in any master valley, three lines show at each true year, unless the page 
     expect player.mistakes_after_enter() == 0
   }
 }
+
+const wrong_mark_can_be_strong = `A wrong mark can still read "a strong match".`
+
+test "the ordinary page warns that a wrong mark can read as a strong match" {
+  var player = player_in(1)
+  _ = player.lay(:holt_barn, 1986)
+  expect player.mistakes_after_enter() == 0
+  expect player.lay(:inn, 1927, 1915).contains("a strong match")
+  expect player.mistakes_after_enter() == 1
+
+  rules = player.read_rules()
+  expect rules.contains("\"no match\". {wrong_mark_can_be_strong} Date ")
+  expect rules.ends_with(
+    "Master For the master level, by eye, use --master or press l after a win. "
+      + "Enter to the shed q quit"
+  )
+}
