@@ -1,6 +1,7 @@
 // What the rules pages tell her, beside what then happens in the game.
 import ./chart_reader { read_chart }
 import ./player { Player, enter, player_in }
+import ./rings { Position }
 
 // Opens the rules, checks that they fit and closes them. Returns their words on one line.
 fn Player.read_rules(edit self) -> Text {
@@ -62,4 +63,22 @@ test "the ordinary page warns that a wrong mark can read as a strong match" {
     "Master For the master level, by eye, use --master or press l after a win. "
       + "Enter to the shed q quit"
   )
+}
+
+test "in any valley, only the right mark reads strong at a true year, unless the page says so" (
+  number: Int,
+) {
+  set_time_limit(120s)
+  run_as_written()
+  var player = player_in(number)
+  is_warned = player.read_rules().contains(wrong_mark_can_be_strong)
+  puzzle = player.app.game.puzzle
+  for n, beam in puzzle.beams {
+    for gap in 0..beam.rings.size {
+      position = Position { ..beam.truth, gap: if gap == 0 { none } else { gap } }
+      if puzzle.records[n].verdict(beam.rings, position) is :strong and position != beam.truth {
+        expect position.gap is not none and is_warned
+      }
+    }
+  }
 }
