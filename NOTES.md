@@ -50,6 +50,7 @@ beams.
 - A score of 15 is "a strong match", and one of 2 is "part of it matches". Every true match is
   strong. A beam that lacks a ring isn't strong at or just before its true year until it's marked,
   and partly matches at one of the two. The other can read "no match", and the rules page says so.
+  It also says that a wrong mark can still read "a strong match".
 - A beam may partly match by luck before its turn. No puzzle is refused for that.
 - A refusal gives away no more than the score. If the overlap is enough, it suggests zooming in,
   since only the mark may be wrong. For a marked date that's strong, it says to check the mark, and

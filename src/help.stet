@@ -36,7 +36,7 @@ fn ordinary_rules() {
     "If only part of it matches, the tree may have grown no ring in a dry year. Slide it until "
       + "the newer part matches, put the lens on the dry year where the ✗s begin, and mark it. "
       + "That costs 1, and moves all the earlier rings back a year. Until it's marked, "
-      + "even the true year can read \"no match\".",
+      + "even the true year can read \"no match\". A wrong mark can still read \"a strong match\".",
   )
   step("Date", "Each beam that you date takes the record further into the past.")
   step("Master", "For the master level, by eye, use --master or press l after a win.")
