@@ -38,8 +38,11 @@ test "in any master valley, three lines show at each true year, unless the page 
   is_warned = player.read_rules().contains(fewer_may_line_up)
   for beam in copy player.app.game.puzzle.beams {
     // She may come to it from the far end of the record.
-    _ = player.lay(beam.source, 2026)
-    unmarked = player.lay(beam.source, beam.truth.bark_year)
+    while player.app.held != player.app.game.dated { player.app.pick(1) }
+    player.app.slide(2026 - player.app.position().bark_year)
+    _ = player.press("")
+    player.app.slide(beam.truth.bark_year - 2026)
+    unmarked = player.press("")
     expect count_lined_up(unmarked) >= 3 or (beam.truth.gap is not none and is_warned)
 
     marked = player.lay(beam.source, beam.truth.bark_year, beam.truth.missing_year())
