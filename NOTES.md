@@ -1,10 +1,7 @@
 # Notes
 
 ## Open questions about the spec
-- The ticket brings beams back only when the record grows. But if I set aside the one beam that can
-  be dated, it never grows, which breaks rules 3 and 12, and rule 14 doesn't let x spare that beam.
-  So x on the last beam that's left brings them all back. Is that enough, or should there be a
-  quicker way to take back a slip of the finger?
+None.
 
 ## Rules that must always hold
 1. Each ring belongs to exactly one year, and a missing ring shifts all the earlier ones by one.
@@ -64,13 +61,14 @@ beams.
 - The same date is the same beam, bark year and mark, or no mark both times. Trying it again gives
   the usual refusal, and is free whatever came between. A free try doesn't use up its one mistake,
   and a new valley starts afresh. There's no limit on mistakes.
+- Enter just after the rules close dates the beam, and is charged as usual.
 - x sets the beam in hand aside, zoomed in or not, says so under the score, and picks up the next as
   ↓ does. ↑ and ↓ then pass over it. It keeps its place and tool marks in the shed, faint and with a
   `-`. Only the zoomed-out screen names the key, and it does nothing away from the workbench.
 - Beams that are set aside all come back when the record grows. They also do when x is pressed on
   the last one that's left, even if it's the only undated beam. Then that one isn't set aside, the
   screen says that they all come back, and the next one down is picked up. Each lies where it was
-  left, with its mark and its opinions.
+  left, with its mark and its opinions. That's the only key for taking back a slip.
 - On the last screen, Backspace erases one digit, whether it's sent as byte 127 or as Ctrl-H.
 - Nothing is saved, so q asks first if a beam is dated and the game isn't won. After a win, n starts
   a random valley at the same level, and l one at the other. Neither opens the rules.
@@ -94,5 +92,7 @@ beams.
 - At its true date, each of the valley's own beams has at least three narrow rings on narrow years
   of the record that it's dated against. A missing ring isn't one of them. Until it's marked, fewer
   may line up, and the rules page says so.
+- Narrow rings may line up perfectly at a wrong date, since the other widths tell it apart. No
+  puzzle is refused for that.
 - Master valley N has ordinary valley N's living tree and beams if they pass that check, and
   otherwise others. A number always gives the same master valley, within about a second.

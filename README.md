@@ -132,8 +132,8 @@ true year of a beam whose missing ring isn't marked yet.
   keep their names, and that the other names are shuffled.
 - That strays grew in another valley's weather, look like other beams, and aren't labeled before the
   last screen.
-- All that's drawn, including the chart, the words for each verdict, refusal and tool mark, and the
-  order of the names.
+- All that's drawn, including the chart, the mark's year on the score line, the words for each
+  verdict, refusal and tool mark, and the order of the names.
 - Which key makes which move and how far it goes, the help, quitting and starting a new valley.
   src/model.tests plays random keys in random valleys at both levels, compares the screen with a
   plain model, and then wins the game. test/run.stet types into the built program.

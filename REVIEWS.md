@@ -61,3 +61,6 @@
    1904 scores 29. Should the rules page say that strong isn't always right?
 7. A doubled Enter on the rules page can cost a mistake. In valley 1, press →, ? and Enter twice. The
    first closes the rules, and the second dates the beam where it lies. Should that one be free?
+
+**Since then,** the owner has settled all seven. The bug and 2, 4, 5 and 6 are fixed, and 1, 3 and 7
+stay as they are. NOTES.md has the rules.
