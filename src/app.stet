@@ -373,6 +373,7 @@ pub spec fn App.has_to_show(self, ring: Size) -> Bool {
 // nothing.
 pub fn App.follow_beam(edit self, years: Size) {
   require years >= 73
+  claim never panics
   claim identical(self, App { ..old self, middle_year: @middle_year })
 
   // The years that she needs are on the chart, wherever it was before.
