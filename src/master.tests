@@ -269,3 +269,14 @@ test "the longest title, score line and keys all fit" {
   expect screen.contains("s ask  5 opinions") and screen.contains("q quit")
   expect not screen.contains("…")
 }
+
+test "the title is whole, however long the valley's number is" {
+  var player = player_in(1, each(:ordinary, :master))
+  powers = List.filled_by(19, digits => 10.pow(digits))
+  for number in powers + [-10_000_515_278_465, Int.min_value(), Int.max_value()] {
+    player.app = App.new(number, player.app.game.puzzle)
+    title = player.press("").lines()[0]
+    expect title.contains("valley {number} ") and title.ends_with("0 mistakes  record 1937–2026")
+    if 0 < number < 1_000_000_000_000 { expect title.starts_with("Dating Old Timbers  ") }
+  }
+}
