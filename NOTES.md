@@ -70,6 +70,7 @@ beams.
   screen says that they all come back, and the next one down is picked up. Each lies where it was
   left, with its mark and its opinions. That's the only key for taking back a slip.
 - On the last screen, Backspace erases one digit, whether it's sent as byte 127 or as Ctrl-H.
+- If a valley's number is too long for the title line, the game's name is left off to make room.
 - Nothing is saved, so q asks first if a beam is dated and the game isn't won. After a win, n starts
   a random valley at the same level, and l one at the other. Neither opens the rules.
 

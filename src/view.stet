@@ -43,7 +43,7 @@ pub fn show(edit app: App) {
     if columns < min_columns or rows < min_rows {
       ui.text("Make the terminal at least {min_columns} by {min_rows}, or press q to quit.")
     } else {
-      title(app)
+      title(app, columns)
       page(edit app, columns)
     }
   })
@@ -130,13 +130,20 @@ fn scene(app: App) -> Scene {
   Scene { record: app.game.record(), beam: app.beam().rings, position: app.position() }
 }
 
-fn title(app: App) {
+fn title(app: App, columns: Size) {
+  name = "Dating Old Timbers"
+  valley = "{valley_word(app.level())} {app.valley_number}"
+  mistakes = app.game.mistakes.with_noun("mistake", "mistakes")
+  record = "record {app.game.record().first_year()}–{present}"
+
+  // A very long valley number takes the name's place. The spacer has a gap on each side.
+  has_room = "{name}  {valley}    {mistakes}  {record}".char_count() <= columns
   ui.row(gap: 2, () => {
-    ui.label("Dating Old Timbers", style: colors.heading)
-    ui.label("{valley_word(app.level())} {app.valley_number}", style: colors.faint)
+    if has_room { ui.label(name, style: colors.heading) }
+    ui.label(valley, style: colors.faint)
     ui.spacer()
-    ui.label(app.game.mistakes.with_noun("mistake", "mistakes"), style: colors.faint)
-    ui.label("record {app.game.record().first_year()}–{present}", style: colors.record)
+    ui.label(mistakes, style: colors.faint)
+    ui.label(record, style: colors.record)
   })
 }
 
