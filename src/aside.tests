@@ -2,6 +2,7 @@
 import extra/tui { Run }
 import ./player { Player, down, enter, player_in, up }
 import ./puzzle { Level, Source }
+import ./screen_reader { trimmed_lines }
 
 // The names that have a - before them in the shed, in order.
 fn names_aside(screen: Str) -> List<Text> {
@@ -20,7 +21,7 @@ test "x sets the beam aside and picks up the next, and the arrows then pass over
     == "←→ slide  PgUp PgDn by ten  ↑↓ beam  x aside  z zoom  Enter date  ? help  q quit"
 
   screen = player.press("x")
-  lines = screen.lines().map(line => "{line.trim_end()}")
+  lines = trimmed_lines(screen)
   score_row = lines.find_where(line => line.contains("score")) else panic("there's no score")
   expect lines[score_row].starts_with("Chapel rafter at") and screen.contains("bark 1956┘")
   expect lines[score_row + 1] == "The Bridge pile is set aside."

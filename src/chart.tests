@@ -1,15 +1,13 @@
+import ./screen_reader { trimmed_lines }
+
 // The years 2026 back to 2019. 2023 was dry.
 fn sample() -> Record { Record.of_living_tree([8, 16, 32, 2, 24, 8, 16, 32]) }
-
-fn trimmed_lines(frame: Frame) -> List<Text> {
-  frame.text().lines().map(line => "{line.trim_end()}")
-}
 
 fn wide(beam: [Width], position: Position) -> List<Text> {
   var frame = Frame.new((19, 7))
   record = sample()
   draw_wide(edit frame, Scene { record, beam, position }, 2023)
-  trimmed_lines(frame)
+  trimmed_lines(frame.text())
 }
 
 test "narrow rings in the same year are joined by a solid line" {
@@ -39,7 +37,7 @@ test "the overview shows the record and the beam to scale" {
   record = Record.of_living_tree(List.filled(34 * 4, 10))
   beam = List.filled(34 * 2, Width(10))
   draw_overview(edit frame, Scene { record, beam, position: Position { bark_year: 2026 - 34 * 3 } })
-  expect trimmed_lines(frame) == ["years  ········▒▒━━━"]
+  expect trimmed_lines(frame.text()) == ["years  ········▒▒━━━"]
 }
 
 fn close(position: Position) -> List<Text> {
@@ -51,7 +49,7 @@ fn close(position: Position) -> List<Text> {
     2023,
     shows_fit: true,
   )
-  trimmed_lines(frame)
+  trimmed_lines(frame.text())
 }
 
 test "zoomed in, the rings clash from the missing year back" {

@@ -1,18 +1,14 @@
 // What the rules pages tell her, beside what then happens in the game.
-import ./chart_reader { read_chart }
 import ./player { Player, enter, player_in }
 import ./rings { Position }
+import ./screen_reader { squeezed, years_lined_up }
 
 // Opens the rules, checks that they fit and closes them. Returns their words on one line.
 fn Player.read_rules(edit self) -> Text {
   page = @press("?")
   expect not page.contains("…") and page.lines().last() == "Enter to the shed  q quit"
   _ = @press("?")
-  page.words().list().join(" ")
-}
-
-fn count_lined_up(screen: Str) -> Int {
-  read_chart(screen, is_zoomed: false).years.count(drawn => drawn.between == "┃")
+  squeezed(page)
 }
 
 const fewer_may_line_up = "Until it's marked, fewer than three may line up."
@@ -21,8 +17,8 @@ test "the master's page warns that fewer than three rings may line up until the 
   var player = player_in(5, :master)
   _ = player.lay(:tithe_barn, 1989)
   expect player.mistakes_after_enter() == 0
-  expect count_lined_up(player.lay(:bridge, 1930)) == 2
-  expect count_lined_up(player.lay(:bridge, 1930, 1915)) == 4
+  expect years_lined_up(player.lay(:bridge, 1930)).size == 2
+  expect years_lined_up(player.lay(:bridge, 1930, 1915)).size == 4
 
   rules = player.read_rules()
   expect rules.contains("back a year. {fewer_may_line_up} Ask ")
@@ -43,10 +39,10 @@ test "in any master valley, three lines show at each true year, unless the page 
     _ = player.press("")
     player.app.slide(beam.truth.bark_year - 2026)
     unmarked = player.press("")
-    expect count_lined_up(unmarked) >= 3 or (beam.truth.gap is not none and is_warned)
+    expect years_lined_up(unmarked).size >= 3 or (beam.truth.gap is not none and is_warned)
 
     marked = player.lay(beam.source, beam.truth.bark_year, beam.truth.missing_year())
-    expect count_lined_up(marked) >= 3
+    expect years_lined_up(marked).size >= 3
     expect player.mistakes_after_enter() == 0
   }
 }

@@ -1,10 +1,6 @@
 // A mark can be out of sight on the chart, so the words below it name its year.
 import ./player { down, enter, left, player_in, right, up }
-
-fn score_line(screen: Str) -> Text {
-  line = screen.lines().first_where(line => line.contains(" score ")) else panic("there's no score")
-  "{line.trim_end()}"
-}
+import ./screen_reader { score_line }
 
 test "the master's score line names a mark that's off the record, and follows it" {
   var player = player_in(1, :master)

@@ -1,8 +1,8 @@
 // The master level, played from the keyboard.
 import ./app { App }
-import ./chart_reader { read_chart }
 import ./player { Player, down, enter, player_in, right, up }
 import ./puzzle { Level }
+import ./screen_reader { read_chart, shed_lines, squeezed, years_lined_up }
 
 const valley_1_dates: List<(Int, Int?)> = [
   (1986, none),
@@ -28,11 +28,9 @@ fn Player.date_valley_1(edit self) -> Text {
 
 test "the shed lists the strays among the other beams, by name" {
   var player = player_in(1, :master)
-  lines = player.press("").lines().map(line => "{line.trim_end()}")
-  top = lines.find_where(line => line.starts_with("▸")) else panic("no beam is in hand")
 
   // The strays are the Forge joist and the Granary post.
-  expect lines[top..top + 5] == [
+  expect shed_lines(player.press(""), 5) == [
     "▸ Bridge pile         mill-sawn           Holt Barn tie beam  mill-sawn",
     "  Chapel rafter       axe-hewn            Inn mantel          pit-sawn",
     "  Crag Barn cruck     axe-hewn            Mill lintel         pit-sawn",
@@ -101,7 +99,7 @@ test "the true date has to be judged by eye, by its narrow rings and its widths"
   screen = player.lay(:holt_barn, 1986)
   expect screen.contains("master valley 1 ") and screen.contains("0 mistakes  record 1937–2026")
   expect screen.contains(hidden) and screen.contains("5 opinions") and not player.zoom_shows_fit()
-  expect read_chart(screen, is_zoomed: false).years.count(drawn => drawn.between == "┃") == 9
+  expect years_lined_up(screen).size == 9
 
   zoomed = read_chart(player.press("z"), is_zoomed: true)
   expect zoomed.years.all(drawn => drawn.between.words().count() == 2)
@@ -254,7 +252,7 @@ test "each level has its own rules page, which fits, and the ordinary one mentio
   )
   var player = player_in(1, level)
   page = player.press("?s")
-  words = page.words().list().join(" ")
+  words = squeezed(page)
   expect topics.all(topic => words.contains(topic)) and page.contains("q quit")
   expect not page.contains("…") and player.app.game.opinions.is_empty()
 }

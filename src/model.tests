@@ -2,9 +2,9 @@
 // The model follows README.md and NOTES.md, and takes nothing from the program but the rings and
 // their true dates.
 import ./app { App }
-import ./chart_reader { Drawn, read_chart }
 import ./player { Player, down, enter, left, page_down, page_up, right, up }
 import ./puzzle { Beam, Level, Puzzle }
+import ./screen_reader { Drawn, read_chart, squeezed }
 import ./valley
 
 table Key      | bytes: Str {
@@ -340,7 +340,7 @@ data Pair { player: Player, model: Model }
 fn Pair.press(edit self, keys: [Key]) {
   for key in keys { @model.press(key) }
   screen = @player.press(keys.map(key => key.bytes).join(""))
-  lines = screen.lines().map(line => line.words().list().join(" "))
+  lines = screen.lines().map(line => squeezed(line))
 
   model = @model
   mistakes = model.paid_for.size.with_noun("mistake", "mistakes")

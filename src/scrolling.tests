@@ -1,6 +1,6 @@
 // Which years the zoomed-out chart shows, as she slides beams about.
-import ./chart_reader { read_chart }
 import ./player { Player, down, enter, left, page_down, page_up, player_in, right, up }
+import ./screen_reader { read_chart, years_lined_up }
 
 // The first and last years on the chart.
 fn years_on(screen: Str) -> (Int, Int) {
@@ -11,11 +11,6 @@ fn years_on(screen: Str) -> (Int, Int) {
 fn shows(screen: Str, oldest: Int, newest: Int) -> Bool {
   (first, last) = years_on(screen)
   first <= oldest and newest <= last
-}
-
-fn years_lined_up(screen: Str) -> List<Int> {
-  drawn = read_chart(screen, is_zoomed: false).years
-  drawn.filter(column => column.between == "┃").map(column => column.year)
 }
 
 test "the rings that line up are in sight after a slide back, or after another beam's slide" {

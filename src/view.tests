@@ -1,6 +1,7 @@
 import ./player { Player, down, enter, left, page_down, page_up, player_in, right, up }
 import ./puzzle { Puzzle, Source }
 import ./samples { barn, living_tree }
+import ./screen_reader { shed_lines, squeezed }
 
 fn screen_after(keys: Str) -> Text {
   var player = Player.new()
@@ -17,11 +18,9 @@ test "the screen shows the record, the beam in hand and the shed" {
 test "the shed lists each beam by name, with its tool marks" {
   var player = Player.new()
   player.app = App.in_valley(1)
-  lines = player.press("").lines().map(line => "{line.trim_end()}")
-  top = lines.find_where(line => line.starts_with("▸")) else panic("no beam is in hand")
 
   // They were felled in 1771, 1821, 1782 and 1880, and on the right in 1986, 1927, 1902 and 1735.
-  expect lines[top..top + 4] == [
+  expect shed_lines(player.press(""), 4) == [
     "▸ Bridge pile         axe-hewn            Holt Barn tie beam  mill-sawn",
     "  Chapel rafter       pit-sawn            Inn mantel          mill-sawn",
     "  Crag Barn cruck     axe-hewn            Mill lintel         mill-sawn",
@@ -215,7 +214,7 @@ test "a new valley forgets the wrong dates of the last" {
 test "the help fits the screen, and closing it dates nothing" {
   var player = Player.new()
   page = player.press(right + "?")
-  expect page.words().list().join(" ").contains("20 shared rings")
+  expect squeezed(page).contains("20 shared rings")
   expect page.contains("further into the past.") and not page.contains("…")
   screen = player.press(each(enter, "?", "\x1b"))
   expect screen.contains("bark 1990") and screen.contains("0 mistakes")

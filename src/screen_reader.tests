@@ -1,4 +1,21 @@
-// Reads the chart off a screen as a player would, by its labels and its scale of years.
+// Reads a screen as a player would, from its text alone.
+
+pub fn trimmed_lines(screen: Str) -> List<Text> { screen.lines().map(line => "{line.trim_end()}") }
+
+// Returns the words on one line, with one space between them.
+pub fn squeezed(text: Str) -> Text { text.words().list().join(" ") }
+
+pub fn score_line(screen: Str) -> Text {
+  lines = trimmed_lines(screen)
+  copy lines[row_where(screen.lines(), line => line.contains(" score "))]
+}
+
+// Returns this many rows of the shed, from the one that begins with the beam in hand.
+pub fn shed_lines(screen: Str, count: Size) -> List<Text> {
+  lines = trimmed_lines(screen)
+  top = row_where(screen.lines(), line => line.starts_with("▸"))
+  copy lines[top..top + count]
+}
 
 // The labels take up the columns before this one.
 const first_column = 7
@@ -9,6 +26,7 @@ pub data Drawn { year: Int, record_bar: Int, beam_bar: Int, between: Text }
 
 pub data Reading { bar_rows: Int, years: List<Drawn> }
 
+// The chart is found by its labels and its scale of years.
 pub fn read_chart(screen: Str, is_zoomed: Bool) -> Reading {
   lines = screen.lines()
   columns = lines[0].char_count()
@@ -38,8 +56,14 @@ pub fn read_chart(screen: Str, is_zoomed: Bool) -> Reading {
   Reading { bar_rows, years }
 }
 
+// The years of the zoomed-out chart that have a solid line.
+pub fn years_lined_up(screen: Str) -> List<Int> {
+  drawn = read_chart(screen, is_zoomed: false).years
+  drawn.filter(column => column.between == "┃").map(column => column.year)
+}
+
 fn row_where(lines: [Str], is_it: fn(Str) -> Bool) -> Size {
-  lines.find_where(is_it) else panic("a row of the chart isn't there")
+  lines.find_where(is_it) else panic("the screen has no such row")
 }
 
 fn bar_height(rows: [List<Char>], column: Int) -> Int {
@@ -48,5 +72,5 @@ fn bar_height(rows: [List<Char>], column: Int) -> Int {
 
 fn words_in(rows: [List<Char>], column: Int, width: Int) -> Text {
   texts = rows.map(row => row[column..column + width].map(cell => "{cell}").join(""))
-  texts.join(" ").words().list().join(" ")
+  squeezed(texts.join(" "))
 }
