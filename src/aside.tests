@@ -93,20 +93,7 @@ test "x spends no opinion and hides none, and sets a stray aside like any beam" 
 
 test "the last beam can be dated with the strays set aside, and x does nothing on the last screen" {
   var player = player_in(1, :master)
-  dates: List<(Source, Int, Int?)> = [
-    (:holt_barn, 1986, none),
-    (:bridge, 1927, 1904),
-    (:school, 1902, none),
-    (:mill, 1880, none),
-    (:inn, 1821, 1811),
-    (:crag_barn, 1782, 1771),
-    (:chapel, 1771, none),
-  ]
-  for (source, bark_year, mark) in dates {
-    _ = player.lay(source, bark_year, mark)
-    expect player.mistakes_after_enter() == 0
-  }
-
+  _ = player.date_valley_1(count: 7)
   screen = player.press("xx")
   expect names_aside(screen) == ["Forge joist", "Granary post"]
   expect screen.contains("▸ Tithe Barn purlin")

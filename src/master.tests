@@ -1,30 +1,8 @@
 // The master level, played from the keyboard.
-import ./app { App }
-import ./player { Player, down, enter, player_in, right, up }
+import ./player { Player, down, enter, player_in, player_with, right, up }
 import ./puzzle { Level }
 import ./screen_reader { read_chart, shed_lines, squeezed, years_lined_up }
-
-const valley_1_dates: List<(Int, Int?)> = [
-  (1986, none),
-  (1927, 1904),
-  (1902, none),
-  (1880, none),
-  (1821, 1811),
-  (1782, 1771),
-  (1771, none),
-  (1735, none),
-]
-
-// Dates the rest of valley 1's own beams, and returns the last screen.
-fn Player.date_valley_1(edit self) -> Text {
-  for (bark_year, mark) in valley_1_dates[@app.game.dated..] {
-    screen = @lay(@app.game.puzzle.beams[@app.game.dated].source, bark_year, mark)
-    expect not screen.contains("another valley")
-    expect not @press(enter).contains("✗")
-  }
-
-  @press("")
-}
+import ./valley
 
 test "the shed lists the strays among the other beams, by name" {
   var player = player_in(1, :master)
@@ -258,8 +236,7 @@ test "each level has its own rules page, which fits, and the ordinary one mentio
 }
 
 test "the longest title, score line and keys all fit" {
-  var player = player_in(1, :master)
-  player.app = App.new(99_999, player.app.game.puzzle)
+  var player = player_with(valley.puzzle_for(1, :master), 99_999)
   for _ in 0..10 { _ = player.press(right + enter) }
   _ = player.lay(:holt_barn, 1955)
   screen = player.press(each("s", "sz"))
@@ -269,10 +246,10 @@ test "the longest title, score line and keys all fit" {
 }
 
 test "the title is whole, however long the valley's number is" {
-  var player = player_in(1, each(:ordinary, :master))
+  puzzle = valley.puzzle_for(1, each(:ordinary, :master))
   powers = List.filled_by(19, digits => 10.pow(digits))
   for number in powers + [-10_000_515_278_465, Int.min_value(), Int.max_value()] {
-    player.app = App.new(number, player.app.game.puzzle)
+    var player = player_with(puzzle, number)
     title = player.press("").lines()[0]
     expect title.contains("valley {number} ") and title.ends_with("0 mistakes  record 1937–2026")
     if 0 < number < 1_000_000_000_000 { expect title.starts_with("Dating Old Timbers  ") }

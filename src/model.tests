@@ -1,8 +1,7 @@
 // Plays invented valleys by random keys, and compares each screen with a plain model of the game.
 // The model follows README.md and NOTES.md, and takes nothing from the program but the rings and
 // their true dates.
-import ./app { App }
-import ./player { Player, down, enter, left, page_down, page_up, right, up }
+import ./player { Player, down, enter, left, page_down, page_up, player_in, player_with, right, up }
 import ./puzzle { Beam, Level, Puzzle }
 import ./screen_reader { Drawn, read_chart, squeezed }
 import ./valley
@@ -454,8 +453,7 @@ type Steps = List<Step> where it.size <= 40
 
 fn play_and_win(number: Int, level: Level, steps: Steps) {
   puzzle = valley.puzzle_for(number, level)
-  var pair = Pair { player: Player.new(), model: Model.new(puzzle, level) }
-  pair.player.app = App.new(shown_number, puzzle)
+  var pair = Pair { player: player_with(puzzle, shown_number), model: Model.new(puzzle, level) }
   pair.press([])
   for step in steps {
     if pair.model.is_finished() { break }
@@ -528,15 +526,14 @@ test "if only the mark is wrong, the refusal tells her to zoom in, whatever the 
 ) {
   set_time_limit(120s)
   run_as_written()
-  var player = Player.new()
-  player.app = App.in_valley(number)
+  var player = player_in(number)
   for beam in copy player.app.game.puzzle.beams {
     while player.app.held != player.app.game.dated { player.app.pick(1) }
     player.app.slide(beam.truth.bark_year - player.app.position().bark_year)
     if beam.truth.gap is not none { expect player.advice().contains("zoom in") }
 
     gap = 1 + stray_mark % (beam.rings.size - 1)
-    _ = player.press("z" + ".".repeat(60) + ",".repeat(gap - 1) + "mz")
+    player.mark(beam.truth.bark_year - gap)
     if beam.truth.gap != gap { expect player.advice().contains("zoom in") }
     player.app.play_next_beam()
   }

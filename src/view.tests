@@ -1,5 +1,5 @@
-import ./player { Player, down, enter, left, page_down, page_up, player_in, right, up }
-import ./puzzle { Puzzle, Source }
+import ./player { Player, down, enter, left, page_down, page_up, player_in, player_with, right, up }
+import ./puzzle { Puzzle }
 import ./samples { barn, living_tree }
 import ./screen_reader { shed_lines, squeezed }
 
@@ -16,8 +16,7 @@ test "the screen shows the record, the beam in hand and the shed" {
 }
 
 test "the shed lists each beam by name, with its tool marks" {
-  var player = Player.new()
-  player.app = App.in_valley(1)
+  var player = player_in(1)
 
   // They were felled in 1771, 1821, 1782 and 1880, and on the right in 1986, 1927, 1902 and 1735.
   expect shed_lines(player.press(""), 4) == [
@@ -65,8 +64,7 @@ test "too short an overlap is refused, and isn't counted" {
 
 test "a right date lengthens the record, and takes the beam out of play" {
   whole_mill = samples.beam(:mill, 2000, 1940)
-  var player = Player.new()
-  player.app = App.new(1, Puzzle.of(living_tree(), [whole_mill, barn()]) else panic("it's fair"))
+  var player = player_with(Puzzle.of(living_tree(), [whole_mill, barn()]) else panic("it's fair"))
   expect player.press(down + page_down + right).contains("score  31  a strong match")
 
   screen = player.press(enter)
@@ -139,22 +137,7 @@ test "a year has four digits, which can be erased, and part of one isn't an answ
 
 test "Backspace erases whether it's sent as byte 127 or as Ctrl-H, and a plain h doesn't" {
   var player = player_in(1)
-  dates: List<(Source, Int, Int?)> = [
-    (:holt_barn, 1986, none),
-    (:inn, 1927, 1904),
-    (:mill, 1902, none),
-    (:granary, 1880, none),
-    (:chapel, 1821, 1811),
-    (:crag_barn, 1782, 1771),
-    (:bridge, 1771, none),
-    (:tithe_barn, 1735, none),
-  ]
-  for (source, bark_year, mark) in dates {
-    _ = player.lay(source, bark_year, mark)
-    _ = player.press(enter)
-  }
-
-  asked = player.press("")
+  asked = player.date_valley_1()
   expect asked.contains("built?  ____") and player.press("\x08") == asked
   erased = player.press("1746\x7f\x08")
   expect erased.contains("built?  17__") and player.press("h") == erased
@@ -234,19 +217,8 @@ test "q doesn't ask after a win" {
   expect player.session.has_quit()
 }
 
-// Lays the beam that's next in the chain at its true position, using only the keys.
-fn Player.lay_next_beam(edit self) -> Text {
-  next = @app.game.dated
-  truth = @app.game.puzzle.beams[next].truth
-  while @app.held != next { _ = @press(down) }
-  _ = @press(right.repeat(truth.bark_year - @app.position().bark_year) + "z")
-  if truth.gap is some(gap) { _ = @press(".".repeat(60) + ",".repeat(gap - 1) + "m") }
-  @press("z")
-}
-
 test "an invented valley can be won from the keyboard" {
-  var player = Player.new()
-  player.app = App.in_valley(each(2, 3))
+  var player = player_in(each(2, 3))
   while not player.app.game.is_chain_dated() {
     screen = player.lay_next_beam()
     expect screen.contains("a strong match") and screen.contains("bark ")
@@ -258,8 +230,7 @@ test "an invented valley can be won from the keyboard" {
 }
 
 test "the right beam at its true year can read no match, and she's told that zooming in may help" {
-  var player = Player.new()
-  player.app = App.in_valley(4)
+  var player = player_in(4)
   _ = player.lay_next_beam()
   _ = player.press(enter)
 
