@@ -1,14 +1,39 @@
 // What the rules pages tell her, beside what then happens in the game.
-import ./player { Player, enter, player_in }
+import ./player { Player, enter, player_in, right }
 import ./rings { Position }
 import ./screen_reader { squeezed, years_lined_up }
 
-// Opens the rules, checks that they fit and closes them. Returns their words on one line.
-fn Player.read_rules(edit self) -> Text {
+// Opens the rules, checks that they fit and closes them again by typing `keys`. Returns their words
+// on one line.
+fn Player.read_rules(edit self, keys: Str = "?") -> Text {
   page = @press("?")
   expect not page.contains("…") and page.lines().last() == "Enter to the shed  q quit"
-  _ = @press("?")
+  _ = @press(keys)
   squeezed(page)
+}
+
+test "each level has its own rules page, and the ordinary one mentions the master level" {
+  (level, topics) = each(
+    (Level.ordinary, ["The true match has the top score", "--master", "press l after a win."]),
+    (Level.master, ["5 second opinions", "a year too late", "Date the other eight to finish."]),
+  )
+  var player = player_in(1, level)
+  rules = player.read_rules()
+  expect topics.all(topic => rules.contains(topic))
+}
+
+test "s does nothing on the rules page" {
+  var player = player_in(1, each(:ordinary, :master))
+  expect player.press("?") == player.press("s") and player.app.game.opinions.is_empty()
+}
+
+test "Enter, ? and Esc each close the rules, and date nothing" {
+  var player = Player.new()
+  _ = player.press(right)
+  rules = player.read_rules(each(enter, "?", "\x1b"))
+  expect rules.contains("20 shared rings") and rules.contains("further into the past.")
+  screen = player.press("")
+  expect screen.contains("bark 1990") and screen.contains("0 mistakes")
 }
 
 const fewer_may_line_up = "Until it's marked, fewer than three may line up."

@@ -1,8 +1,6 @@
 // The master level, played from the keyboard.
-import ./player { Player, down, enter, player_in, player_with, right, up }
-import ./puzzle { Level }
-import ./screen_reader { read_chart, shed_lines, squeezed, years_lined_up }
-import ./valley
+import ./player { Player, down, enter, player_in, up }
+import ./screen_reader { read_chart, shed_lines, years_lined_up }
 
 test "the shed lists the strays among the other beams, by name" {
   var player = player_in(1, :master)
@@ -30,36 +28,6 @@ test "a stray is refused and charged like any beam, even at its date in its own 
   _ = player.lay(:granary, 1876)
   expect player.app.position() == player.app.beam().truth
   expect player.mistakes_after_enter() == 2 and player.app.game.dated == 3
-}
-
-test "master valley 1 is won by ordinary valley 1's dates, and the last screen names the strays" {
-  var player = player_in(1, :master)
-  _ = player.lay(:forge, 1960)
-  expect player.mistakes_after_enter() == 1 and player.press("").contains(not_its_date)
-
-  strays = "The Forge joist and the Granary post grew in another valley."
-  asked = player.date_valley_1()
-  expect asked.contains(strays) and asked.contains("In what year was the oldest barn built?")
-  expect player.press("1772" + enter).contains("✗ Not 1772")
-
-  won = player.press("1735" + enter)
-  expect won.contains(strays) and won.contains("The oldest barn was built in 1735.")
-}
-
-test "an ordinary valley's last screen has no strays" {
-  var player = player_in(1)
-  expect not player.date_valley_1().contains("another valley")
-}
-
-test "only an ordinary valley's last screen says that every beam is dated, and both fit" {
-  level: Level = each(:ordinary, :master)
-  var player = player_in(1, level)
-  _ = player.date_valley_1()
-  screen = player.press("1772" + enter)
-  expect screen.contains("Every beam is dated.") == (level is :ordinary)
-  expect screen.contains("The valley's own beams are all dated.") == (level is :master)
-  expect screen.contains("felled.") and screen.contains("✗ Not 1772") and screen.contains("q quit")
-  expect not screen.contains("…")
 }
 
 const hidden = "score   ?  judge it by eye"
@@ -183,15 +151,6 @@ test "opinions lapse when the record grows, and run out after five" {
   expect won.contains("You asked for 5 second opinions.") and won.contains("0 mistakes")
 }
 
-test "the winning screen counts the opinions that were spent, and fits" {
-  (keys, count) = each(("", "0 second opinions"), ("ss", "1 second opinion"))
-  var player = player_in(1, :master)
-  _ = player.press(keys)
-  _ = player.date_valley_1()
-  won = player.press("s1735" + enter + "s")
-  expect won.contains("You asked for {count}.") and won.contains("q quit") and not won.contains("…")
-}
-
 test "ordinary play has no opinions, and s does nothing" {
   var player = player_in(each(1..=4))
   screen = player.press(enter)
@@ -200,58 +159,4 @@ test "ordinary play has no opinions, and s does nothing" {
     and not screen.contains("score   ?")
   player.app.play_to_the_end()
   expect not player.press("").contains("opinion")
-}
-
-test "after a win, n deals a valley at the same level, and l one at the other" {
-  run_as_written()
-  (level, key, is_master) = each(
-    (Level.master, "n", true),
-    (Level.master, "l", false),
-    (Level.ordinary, "n", false),
-    (Level.ordinary, "l", true),
-  )
-  var player = player_in(1, level)
-  _ = player.press("s" + right + enter + key)
-  expect player.date_valley_1() == player.press(key)
-  won = player.press("1735" + enter)
-  expect won.contains(if level is :master { "l ordinary level" } else { "l master level" })
-
-  screen = player.press(key)
-  expect screen.contains("0 mistakes  record 1937–2026")
-  expect screen.contains("master valley") == is_master
-    and screen.contains("5 opinions") == is_master
-  expect screen.contains(hidden) == is_master
-}
-
-test "each level has its own rules page, which fits, and the ordinary one mentions this level" {
-  (level, topics) = each(
-    (Level.ordinary, ["The true match has the top score", "--master", "press l after a win."]),
-    (Level.master, ["5 second opinions", "a year too late", "Date the other eight to finish."]),
-  )
-  var player = player_in(1, level)
-  page = player.press("?s")
-  words = squeezed(page)
-  expect topics.all(topic => words.contains(topic)) and page.contains("q quit")
-  expect not page.contains("…") and player.app.game.opinions.is_empty()
-}
-
-test "the longest title, score line and keys all fit" {
-  var player = player_with(valley.puzzle_for(1, :master), 99_999)
-  for _ in 0..10 { _ = player.press(right + enter) }
-  _ = player.lay(:holt_barn, 1955)
-  screen = player.press(each("s", "sz"))
-  expect screen.contains("master valley 99999") and screen.contains("10 mistakes  record 1937–2026")
-  expect screen.contains("s ask  5 opinions") and screen.contains("q quit")
-  expect not screen.contains("…")
-}
-
-test "the title is whole, however long the valley's number is" {
-  puzzle = valley.puzzle_for(1, each(:ordinary, :master))
-  powers = List.filled_by(19, digits => 10.pow(digits))
-  for number in powers + [-10_000_515_278_465, Int.min_value(), Int.max_value()] {
-    var player = player_with(puzzle, number)
-    title = player.press("").lines()[0]
-    expect title.contains("valley {number} ") and title.ends_with("0 mistakes  record 1937–2026")
-    if 0 < number < 1_000_000_000_000 { expect title.starts_with("Dating Old Timbers  ") }
-  }
 }

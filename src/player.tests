@@ -98,3 +98,16 @@ pub fn Player.date_valley_1(edit self, count: Size = 8) -> Text {
 
   @press("")
 }
+
+// In the small puzzle, these keys lay the mill's beam at its true year, and zoom in on 1985,
+// when it grew no ring.
+pub const mill_zoomed = down + page_down + right + "z"
+
+// After the mill's beam, the barn's starts at 1959, six years short.
+pub const both_dated = mill_zoomed + "m" + enter + right.repeat(6) + enter
+
+// Returns the screen after these keys are typed in the small puzzle.
+pub fn screen_after(keys: Str) -> Text {
+  var player = Player.new()
+  player.press(keys)
+}

@@ -1,12 +1,11 @@
-import ./player { Player, down, enter, left, page_down, page_up, player_in, player_with, right, up }
+import ./player {
+  Player, both_dated, down, enter, left, mill_zoomed, page_down, page_up, player_in, player_with,
+  right, screen_after, up,
+}
 import ./puzzle { Puzzle }
 import ./samples { barn, living_tree }
-import ./screen_reader { shed_lines, squeezed }
-
-fn screen_after(keys: Str) -> Text {
-  var player = Player.new()
-  player.press(keys)
-}
+import ./screen_reader { shed_lines }
+import ./valley
 
 test "the screen shows the record, the beam in hand and the shed" {
   screen = screen_after("")
@@ -73,9 +72,6 @@ test "a right date lengthens the record, and takes the beam out of play" {
   expect player.press(down).contains("Holt Barn tie beam at 1909–1959")
 }
 
-// These keys lay the mill's beam at its true year, and zoom in on 1985, when it grew no ring.
-const mill_zoomed = down + page_down + right + "z"
-
 test "a beam with a ring missing is refused until that year is marked" {
   var player = Player.new()
   expect player.press(mill_zoomed).contains("▲ 1985")
@@ -113,108 +109,6 @@ test "the mark shows when she zooms out, and the lens comes back to it" {
 test "the lens stops where a ring could still be missing" {
   expect screen_after(mill_zoomed + ".".repeat(30)).contains("▲ 1999")
   expect screen_after(mill_zoomed + ",".repeat(60)).contains("▲ 1941")
-}
-
-// After the mill's beam, the barn's starts at 1959, six years short.
-const both_dated = mill_zoomed + "m" + enter + right.repeat(6) + enter
-
-test "once the shed is empty, she's shown the chain and asked for the year" {
-  screen = screen_after(both_dated)
-  expect screen.contains("Living tree         1970–2026")
-  expect screen.contains("Holt Barn tie beam  1915–1965")
-  expect screen.contains("In what year was the oldest barn built?  ____")
-}
-
-test "the year can't be named before then" {
-  expect not screen_after("1965" + enter).contains("was built")
-  expect screen_after("1965" + both_dated).contains("built?  ____")
-}
-
-test "a year has four digits, which can be erased, and part of one isn't an answer" {
-  expect screen_after(both_dated + "\x7f19x657\x7f").contains("built?  196_")
-  expect screen_after(both_dated + each("", "196") + enter).contains("0 mistakes")
-}
-
-test "Backspace erases whether it's sent as byte 127 or as Ctrl-H, and a plain h doesn't" {
-  var player = player_in(1)
-  asked = player.date_valley_1()
-  expect asked.contains("built?  ____") and player.press("\x08") == asked
-  erased = player.press("1746\x7f\x08")
-  expect erased.contains("built?  17__") and player.press("h") == erased
-  won = player.press("35" + enter)
-  expect won.contains("The oldest barn was built in 1735.") and won.contains(" 0 mistakes")
-}
-
-test "of all the bytes that a key can send, a digit types and either Backspace erases one digit" {
-  var player = Player.new()
-  _ = player.press(both_dated)
-  typed = each("", "1", "196", "1966")
-  for byte in u8(0)..128 {
-    // Ctrl-C, Enter, Ctrl-Z and q have other jobs.
-    if byte is 3 | '\n' | '\r' | 26 | 'q' { continue }
-    expected = match byte {
-      8 | 127 => "{typed.first_bytes(max(typed.size - 1, 0))}"
-      '0'..='9' => "{"{typed}{Char(byte)}".first_bytes(4)}"
-      else => "{typed}"
-    }
-
-    _ = player.press("\x7f".repeat(4) + typed)
-    screen = player.press("{Char(byte)}")
-    expect screen.contains("built?  {expected.pad_end(4, '_')}") and screen.contains(" 0 mistakes")
-  }
-}
-
-test "a wrong year is a mistake, and the right one wins" {
-  var player = Player.new()
-  wrong = player.press(both_dated + "1915" + enter)
-  expect wrong.contains("✗ Not 1915") and wrong.contains("1 mistake ")
-  expect player.press("1965" + enter).contains("The oldest barn was built in 1965.")
-  expect player.app.game.is_won
-}
-
-test "the praise for a win depends on the mistakes" {
-  (mistakes, words) = each((0, "one mistake"), (1, "a plaque"), (3, "a plaque"), (4, "some tries"))
-  wrong_dates = (right + enter).repeat(mistakes)
-  expect screen_after(wrong_dates + both_dated + "1965" + enter).contains(words)
-}
-
-test "n starts a new valley, but only after a win" {
-  run_as_written()
-  expect screen_after(both_dated + "n").contains("record 1915–2026")
-  screen = screen_after(both_dated + "1915" + enter + "1965" + enter + "n")
-  expect screen.contains("record 1937–2026") and screen.contains("0 mistakes")
-}
-
-test "a new valley forgets the wrong dates of the last" {
-  run_as_written()
-  var player = Player.new()
-  _ = player.press(right + enter + both_dated + "1965" + enter)
-  expect player.app.game.paid_for.size == 1
-  _ = player.press("n")
-  expect player.app.game.paid_for.is_empty()
-}
-
-test "the help fits the screen, and closing it dates nothing" {
-  var player = Player.new()
-  page = player.press(right + "?")
-  expect squeezed(page).contains("20 shared rings")
-  expect page.contains("further into the past.") and not page.contains("…")
-  screen = player.press(each(enter, "?", "\x1b"))
-  expect screen.contains("bark 1990") and screen.contains("0 mistakes")
-}
-
-test "q asks first once a beam is dated" {
-  var player = Player.new()
-  expect player.press(mill_zoomed + "m" + enter + "q").contains("won't be saved")
-  expect player.press(right + "n").contains("bark 1959") and not player.session.has_quit()
-  _ = player.press("qy")
-  expect player.session.has_quit()
-}
-
-test "q doesn't ask after a win" {
-  var player = Player.new()
-  _ = player.press(both_dated + "1965" + enter + "q")
-  expect player.session.has_quit()
 }
 
 test "an invented valley can be won from the keyboard" {
@@ -276,17 +170,17 @@ test "a beam that lacks a ring partly matches a year early, and is dated once it
   expect player.press(enter).contains("✓ Mill lintel: felled in 1940.")
 }
 
-const put_down = "✗ That's only where it was put down. Slide it along the record first."
+const only_put_down = "✗ That's only where it was put down. Slide it along the record first."
 
 test "Enter is free where a beam was put down, even after a slide away and back" {
   var player = player_in(1)
   player.app.is_reading_help = true
   screen = player.press(enter.repeat(3))
   expect screen.contains("Bridge pile at 1891–1956") and screen.contains(" 0 mistakes")
-  expect screen.contains(put_down)
+  expect screen.contains(only_put_down)
 
   _ = player.press(right + left)
-  expect player.mistakes_after_enter() == 0 and player.press("").contains(put_down)
+  expect player.mistakes_after_enter() == 0 and player.press("").contains(only_put_down)
 
   // Once it's marked, only the overlap matters.
   _ = player.lay(:bridge, 1956, 1950)
@@ -300,7 +194,7 @@ test "a second Enter after a right date is free" {
   _ = player.lay(:holt_barn, 1986)
   screen = player.press(enter + enter)
   expect screen.contains("0 mistakes  record 1893–2026")
-  expect screen.contains("Bridge pile at 1847–1912") and screen.contains(put_down)
+  expect screen.contains("Bridge pile at 1847–1912") and screen.contains(only_put_down)
 }
 
 test "a wrong date costs one mistake, and another year, mark or beam is another date" {
@@ -371,4 +265,25 @@ test "the score stays just under the chart, however tall the terminal is" {
   lens_row = lines.find_where(line => line.contains("▲")) else panic("there's no lens")
   expect lines[lens_row + spare_rows + 1].contains("score")
   expect screen.contains("Mill lintel") and screen.contains("q quit") and not screen.contains("…")
+}
+
+test "the longest title, score line and keys all fit" {
+  var player = player_with(valley.puzzle_for(1, :master), 99_999)
+  for _ in 0..10 { _ = player.press(right + enter) }
+  _ = player.lay(:holt_barn, 1955)
+  screen = player.press(each("s", "sz"))
+  expect screen.contains("master valley 99999") and screen.contains("10 mistakes  record 1937–2026")
+  expect screen.contains("s ask  5 opinions") and screen.contains("q quit")
+  expect not screen.contains("…")
+}
+
+test "the title is whole, however long the valley's number is" {
+  puzzle = valley.puzzle_for(1, each(:ordinary, :master))
+  powers = List.filled_by(19, digits => 10.pow(digits))
+  for number in powers + [-10_000_515_278_465, Int.min_value(), Int.max_value()] {
+    var player = player_with(puzzle, number)
+    title = player.press("").lines()[0]
+    expect title.contains("valley {number} ") and title.ends_with("0 mistakes  record 1937–2026")
+    if 0 < number < 1_000_000_000_000 { expect title.starts_with("Dating Old Timbers  ") }
+  }
 }
