@@ -1,7 +1,51 @@
-// A mark can be out of sight on the chart, so the words below it name its year.
-import ./player { down, enter, left, player_in, right, up }
+// Zooming in, moving the lens and marking a missing ring.
+import ./player { Player, down, enter, left, mill_zoomed, player_in, right, screen_after, up }
 import ./screen_reader { score_line }
 
+test "a beam with a ring missing is refused until that year is marked" {
+  var player = Player.new()
+  expect player.press(mill_zoomed).contains("▲ 1985")
+  expect player.press(enter).contains("✗ Only part of it matches")
+
+  marked = player.press("m")
+  expect marked.contains("▲ 1985, no ring") and marked.contains("Mill lintel at 1940–2000")
+  expect marked.contains("score  29  a strong match")
+  expect player.press(enter).contains("The record now reaches 1940")
+}
+
+test "a beam that lacks a ring partly matches a year early, and is dated once it's marked" {
+  var player = player_in(4)
+  _ = player.lay(:granary, 1989)
+  expect player.mistakes_after_enter() == 0
+  expect player.lay(:mill, 1939).contains("score   9  part of it matches")
+  expect player.lay(:mill, 1940).contains("score  -6  no match")
+  expect player.lay(:mill, 1940, 1930).contains("score  22  a strong match")
+  expect player.press(enter).contains("✓ Mill lintel: felled in 1940.")
+}
+
+test "a mark in the wrong year is close, and marking another year moves it" {
+  var player = Player.new()
+  expect player.press(mill_zoomed + each(",", ".") + "m" + enter).contains("✗ Close, but not")
+  expect player.app.game.dated == 0
+  step = if player.app.lens == 16 { "." } else { "," }
+  expect player.press(step + "m" + enter).contains("✓ Mill lintel")
+}
+
+test "m again takes the mark away, and it does nothing unless she's zoomed in" {
+  expect screen_after(mill_zoomed + each("mm", "zm")).contains("Mill lintel at 1941–2000")
+}
+
+test "the mark shows when she zooms out, and the lens comes back to it" {
+  expect screen_after(mill_zoomed + ",,mz").contains("∅")
+  expect screen_after(mill_zoomed + ",,m....zz").contains("▲ 1983, no ring")
+}
+
+test "the lens stops where a ring could still be missing" {
+  expect screen_after(mill_zoomed + ".".repeat(30)).contains("▲ 1999")
+  expect screen_after(mill_zoomed + ",".repeat(60)).contains("▲ 1941")
+}
+
+// A mark can be out of sight on the chart, so the words below it name its year.
 test "the master's score line names a mark that's off the record, and follows it" {
   var player = player_in(1, :master)
   line = score_line(player.lay(:holt_barn, 1986, 1915))

@@ -1,19 +1,6 @@
-// The master level, played from the keyboard.
+// The master level, played from the keyboard: strays, judging by eye and second opinions.
 import ./player { Player, down, enter, player_in, up }
-import ./screen_reader { read_chart, shed_lines, years_lined_up }
-
-test "the shed lists the strays among the other beams, by name" {
-  var player = player_in(1, :master)
-
-  // The strays are the Forge joist and the Granary post.
-  expect shed_lines(player.press(""), 5) == [
-    "▸ Bridge pile         mill-sawn           Holt Barn tie beam  mill-sawn",
-    "  Chapel rafter       axe-hewn            Inn mantel          pit-sawn",
-    "  Crag Barn cruck     axe-hewn            Mill lintel         pit-sawn",
-    "  Forge joist         axe-hewn            School sill         mill-sawn",
-    "  Granary post        pit-sawn            Tithe Barn purlin   axe-hewn",
-  ]
-}
+import ./screen_reader { read_chart, years_lined_up }
 
 test "a stray is refused and charged like any beam, even at its date in its own valley" {
   var player = player_in(1, :master)

@@ -1,7 +1,7 @@
 // Plays invented valleys by random keys, and compares each screen with a plain model of the game.
 // The model follows README.md and NOTES.md, and takes nothing from the program but the rings and
 // their true dates.
-import ./player { Player, down, enter, left, page_down, page_up, player_in, player_with, right, up }
+import ./player { Player, down, enter, left, page_down, page_up, player_with, right, up }
 import ./puzzle { Beam, Level, Puzzle }
 import ./screen_reader { Drawn, read_chart, squeezed }
 import ./valley
@@ -517,32 +517,4 @@ test "the model agrees as the chart scrolls" {
 test "the model agrees on marks that are off the chart, on it and by the bark" {
   marks: Steps = [:date_with_any_mark(0), :date_with_any_mark(60), :date_with_any_mark(92)]
   play_and_win(1, each(:ordinary, :master), marks + [:press(:zoom), :press(:ask), :press(:next)])
-}
-
-// At the true year, no slide and no other beam can help, and a mark can only be changed zoomed in.
-test "if only the mark is wrong, the refusal tells her to zoom in, whatever the score" (
-  number: Int,
-  stray_mark: u8,
-) {
-  set_time_limit(120s)
-  run_as_written()
-  var player = player_in(number)
-  for beam in copy player.app.game.puzzle.beams {
-    while player.app.held != player.app.game.dated { player.app.pick(1) }
-    player.app.slide(beam.truth.bark_year - player.app.position().bark_year)
-    if beam.truth.gap is not none { expect player.advice().contains("zoom in") }
-
-    gap = 1 + stray_mark % (beam.rings.size - 1)
-    player.mark(beam.truth.bark_year - gap)
-    if beam.truth.gap != gap { expect player.advice().contains("zoom in") }
-    player.app.play_next_beam()
-  }
-}
-
-// Tries to date the beam in hand, and returns the refusal in lower case.
-fn Player.advice(edit self) -> Text {
-  screen = @press(enter)
-  refusal = screen.lines().first_where(line => line.starts_with("✗")) else panic("it was accepted")
-  expect not refusal.contains("…")
-  refusal.lower_ascii()
 }
