@@ -341,55 +341,70 @@ fn Pair.press(edit self, keys: [Key]) {
   screen = @player.press(keys.map(key => key.bytes).join(""))
   lines = screen.lines().map(line => squeezed(line))
 
-  model = @model
-  mistakes = model.paid_for.size.with_noun("mistake", "mistakes")
-  name = if model.is_master { "master valley" } else { "valley" }
-  expect lines[0]
-    == "Dating Old Timbers {name} {shown_number} {mistakes} record {model.first_year()}–2026"
-  for age, width in @player.app.game.record().widths { expect model.record[2026 - age] == width }
-  expect screen.contains("In what year was the oldest barn built?") == model.is_finished()
-  expect screen.contains("another valley") == (model.is_master and model.is_finished())
-  if model.is_finished() {
-    expect screen.contains("Every beam is dated.") != model.is_master
-    expect screen.contains("The valley's own beams are all dated.") == model.is_master
+  for age, width in @player.app.game.record().widths { expect @model.record[2026 - age] == width }
+  @model.expect_title(lines[0])
+  expect screen.contains("In what year was the oldest barn built?") == @model.is_finished()
+  expect screen.contains("another valley") == (@model.is_master and @model.is_finished())
+  if @model.is_finished() {
+    @model.expect_last_screen(screen, lines)
+  } else {
+    @model.expect_words_under_chart(screen, lines)
+    @model.expect_shed(lines)
+    @model.expect_chart(screen)
+  }
+}
 
-    // She reads her answer off this list.
-    for timber in model.shed {
-      expect lines.any(line => line.starts_with("{timber.beam.source.title} {timber.span()} ▆"))
-        != timber.is_stray
-    }
+fn Model.expect_title(self, line: Str) {
+  mistakes = @paid_for.size.with_noun("mistake", "mistakes")
+  name = if @is_master { "master valley" } else { "valley" }
+  expect line == "Dating Old Timbers {name} {shown_number} {mistakes} record {@first_year()}–2026"
+}
 
-    if model.shed.filter(timber => timber.is_stray).map(timber => timber.beam.source.title)
-        is [first, second] {
-      expect lines.has("The {first} and the {second} grew in another valley.")
-    }
+fn Model.expect_last_screen(self, screen: Str, lines: [Text]) {
+  expect screen.contains("Every beam is dated.") != @is_master
+  expect screen.contains("The valley's own beams are all dated.") == @is_master
 
-    return
+  // She reads her answer off this list.
+  for timber in @shed {
+    expect lines.any(line => line.starts_with("{timber.beam.source.title} {timber.span()} ▆"))
+      != timber.is_stray
   }
 
-  expect lines.has(model.score_line())
-  if model.refusal is some(words) { expect lines.any(line => line.starts_with(words)) }
-  if model.aside_notice is some(words) { expect lines.has(words) }
-  if model.shed[model.held].is_stray { expect not screen.contains("a strong match") }
-  count = " " + model.opinions_left.with_noun("opinion", "opinions")
-  expect lines.any(line => line.ends_with(count)) == model.is_master
+  strays = @shed.filter(timber => timber.is_stray).map(timber => timber.beam.source.title)
+  if strays is [first, second] {
+    expect lines.has("The {first} and the {second} grew in another valley.")
+  }
+}
 
-  rows = if model.is_master { 5 } else { 4 }
+// The score line, what came of the last key, and the count of opinions.
+fn Model.expect_words_under_chart(self, screen: Str, lines: [Text]) {
+  expect lines.has(@score_line())
+  if @refusal is some(words) { expect lines.any(line => line.starts_with(words)) }
+  if @aside_notice is some(words) { expect lines.has(words) }
+  if @shed[@held].is_stray { expect not screen.contains("a strong match") }
+  count = " " + @opinions_left.with_noun("opinion", "opinions")
+  expect lines.any(line => line.ends_with(count)) == @is_master
+}
+
+fn Model.expect_shed(self, lines: [Text]) {
+  rows = if @is_master { 5 } else { 4 }
   for row in 0..rows {
-    expect lines.has("{model.shed_entry(row)} {model.shed_entry(row + rows)}")
+    expect lines.has("{@shed_entry(row)} {@shed_entry(row + rows)}")
   }
+}
 
-  bark_year = model.shed[model.held].bark_year
-  expect screen.contains(match model.lens {
+fn Model.expect_chart(self, screen: Str) {
+  bark_year = @shed[@held].bark_year
+  expect screen.contains(match @lens {
     none => "bark {bark_year}┘"
     some(lens) => "▲ {bark_year - lens}"
   })
 
-  chart = read_chart(screen, is_zoomed: model.lens is not none)
-  expect chart.years.any(drawn => drawn.year == bark_year - (model.lens else 0))
-  for drawn in chart.years { expect drawn == model.drawn_in(drawn.year, chart.bar_rows) }
-  if model.lens is none {
-    for year in model.years_in_common().first_items(70) {
+  chart = read_chart(screen, is_zoomed: @lens is not none)
+  expect chart.years.any(drawn => drawn.year == bark_year - (@lens else 0))
+  for drawn in chart.years { expect drawn == @drawn_in(drawn.year, chart.bar_rows) }
+  if @lens is none {
+    for year in @years_in_common().first_items(70) {
       expect chart.years.any(drawn => drawn.year == year)
     }
   }
