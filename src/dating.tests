@@ -3,6 +3,7 @@
 import ./player { Player, down, enter, page_down, player_in, player_with, right, screen_after }
 import ./puzzle { Puzzle }
 import ./samples { barn, living_tree }
+import ./screen_reader { score_line }
 
 test "a right date lengthens the record, and takes the beam out of play" {
   whole_mill = samples.beam(:mill, 2000, 1940)
@@ -13,6 +14,14 @@ test "a right date lengthens the record, and takes the beam out of play" {
   expect screen.contains("✓ Mill lintel: felled in 2000. The record now reaches 1940.")
   expect screen.contains("record 1940–2026") and screen.contains("✓ Mill lintel         1940–2000")
   expect player.press(down).contains("Holt Barn tie beam at 1909–1959")
+}
+
+test "valley 1's first beam is dated by four presses of ↓, three of PgDn and Enter" {
+  var player = player_in(1)
+  expect score_line(player.press(down.repeat(4) + page_down.repeat(3)))
+    == "Holt Barn tie beam at 1893–1986   score  46  a strong match"
+  expect player.press(enter)
+    .contains("✓ Holt Barn tie beam: felled in 1986. The record now reaches 1893.")
 }
 
 test "an invented valley can be won from the keyboard" {

@@ -1,5 +1,5 @@
 // The last screen: naming the barn's year, winning, and dealing another valley.
-import ./player { Player, both_dated, enter, player_in, right, screen_after }
+import ./player { Player, both_dated, down, enter, player_in, right, screen_after }
 
 test "once the shed is empty, she's shown the chain and asked for the year" {
   screen = screen_after(both_dated)
@@ -83,6 +83,22 @@ test "a wrong year is a mistake, and the right one wins" {
   expect wrong.contains("✗ Not 1915") and wrong.contains("1 mistake ")
   expect player.press("1965" + enter).contains("The oldest barn was built in 1965.")
   expect player.app.game.is_won
+}
+
+test "other keys do nothing, and a refusal stays while she types the next year" {
+  var player = player_in(1)
+  asked = player.date_valley_1()
+  for key in ["?", "z", "s", "m", "l", right, down] { expect player.press(key) == asked }
+
+  refusal = "✗ Not 35. Look for the barn whose last ring is the earliest."
+  wrong = player.press("0035" + enter)
+  expect wrong.contains(refusal) and wrong.contains(" 1 mistake ")
+  typed = player.press("17")
+  expect typed.contains(refusal) and typed.contains("built?  17__")
+  expect player.press("q35n") == typed
+
+  won = player.press("35" + enter)
+  expect won.contains(" 1 mistake ") and won.contains("The valley's historian orders a plaque.")
 }
 
 test "the praise for a win depends on the mistakes" {

@@ -1,5 +1,5 @@
 // What the rules pages tell her, beside what then happens in the game.
-import ./player { Player, enter, player_in, right }
+import ./player { Player, down, enter, escape, player_in, right }
 import ./rings { Position }
 import ./screen_reader { squeezed, years_lined_up }
 
@@ -30,10 +30,22 @@ test "s does nothing on the rules page" {
 test "Enter, ? and Esc each close the rules, and date nothing" {
   var player = Player.new()
   _ = player.press(right)
-  rules = player.read_rules(each(enter, "?", "\x1b"))
+  rules = player.read_rules(each(enter, "?", escape))
   expect rules.contains("20 shared rings") and rules.contains("further into the past.")
   screen = player.press("")
   expect screen.contains("bark 1990") and screen.contains("0 mistakes")
+}
+
+test "keys make no move on the rules page, and the screen then comes back as it was" {
+  var player = player_in(1, :master)
+  _ = player.lay(:holt_barn, 1985)
+  before = player.press("s" + enter + "z,,")
+  expect before.contains("▲ 1959") and before.contains("score -35 ")
+  expect before.contains("✗ That isn't its date.")
+  expect before.contains(" 1 mistake ") and before.contains("4 opinions")
+
+  _ = player.press("?" + right + down + "zm")
+  expect player.press(escape) == before
 }
 
 const fewer_may_line_up = "Until it's marked, fewer than three may line up."

@@ -3,6 +3,7 @@ import sockets { FakeSignals }
 import system { FakeEnv, FakeLog, FakeStdin, FakeStdout }
 import unix { FakeTerminal }
 import extra/tui
+import ./player { down, enter, page_down }
 
 with Env = FakeEnv.new(),
   Log = FakeLog.new(),
@@ -17,6 +18,14 @@ test "q quits, and the terminal is put back" {
   Stdin.after(2s, "q")
   expect main() == 0 and Terminal.mode is :normal
   expect Stdout.out.contains("Dating Old Timbers")
+}
+
+test "q and y quit with exit code 0 once a beam is dated" {
+  run_as_written()
+  Env.arguments = ["1"]
+  Stdin.after(1s, enter + down.repeat(4) + page_down.repeat(3) + enter + "q")
+  Stdin.after(2s, "y")
+  expect main() == 0 and Stdout.out.contains("Leave the valley?")
 }
 
 test "a number chooses the valley" {

@@ -1,5 +1,7 @@
 // Zooming in, moving the lens and marking a missing ring.
-import ./player { Player, down, enter, left, mill_zoomed, player_in, right, screen_after, up }
+import ./player {
+  Player, down, enter, left, mill_zoomed, page_down, page_up, player_in, right, screen_after, up,
+}
 import ./screen_reader { score_line }
 
 test "a beam with a ring missing is refused until that year is marked" {
@@ -43,6 +45,19 @@ test "the mark shows when she zooms out, and the lens comes back to it" {
 test "the lens stops where a ring could still be missing" {
   expect screen_after(mill_zoomed + ".".repeat(30)).contains("▲ 1999")
   expect screen_after(mill_zoomed + ",".repeat(60)).contains("▲ 1941")
+}
+
+test "the mark and the lens slide with the beam, to either end of the record" {
+  var player = player_in(1)
+  _ = player.lay(:holt_barn, 2020, 2010)
+  newest = player.press("z" + page_down)
+  expect newest.contains("at 1932–2026") and newest.contains("▲ 2016, no ring")
+  expect score_line(newest).ends_with("∅ 2016") and player.press(right) == newest
+
+  oldest = player.press(page_up.repeat(9))
+  expect oldest.contains("▲ 1927, no ring")
+  expect score_line(oldest)
+    == "Holt Barn tie beam at 1843–1937   score   0  too little overlap to tell  ∅ 1927"
 }
 
 // A mark can be out of sight on the chart, so the words below it name its year.

@@ -8,6 +8,7 @@ import ./valley
 import ./view
 
 pub const enter = "\r"
+pub const escape = "\x1b"
 pub const up = "\x1b[A"
 pub const down = "\x1b[B"
 pub const right = "\x1b[C"

@@ -37,6 +37,21 @@ test "the record stays still while the shared years fit, and the newest 70 alway
   expect shows(player.lay(:holt_barn, 2006), 1937, 2006)
 }
 
+test "a wide chart scrolls no sooner than it must, and follows a resize with no key" {
+  var player = player_in(1)
+  player.session.resize((120, 24))
+  expect years_on(player.lay(:holt_barn, 1956)) == (1903, 2015)
+  for _ in 1956..1993 { expect years_on(player.press(right)) == (1903, 2015) }
+  expect years_on(player.lay(:holt_barn, 1994)) == (1904, 2016)
+  expect years_on(player.lay(:holt_barn, 2026)) == (1936, 2048)
+  for _ in 1980..2026 { expect years_on(player.press(left)) == (1936, 2048) }
+  expect years_on(player.lay(:holt_barn, 1979)) == (1935, 2047)
+
+  _ = player.lay(:holt_barn, 2026)
+  player.session.resize((80, 24))
+  expect years_on(player.press("")) == (1956, 2028)
+}
+
 // The oldest and newest of the years that the chart has to show.
 fn Player.years_needed(self) -> (Int, Int) {
   position = @app.position()

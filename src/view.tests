@@ -1,5 +1,7 @@
 // The screen as a whole: what's on it, that it fits, and that no key or resize upsets it.
-import ./player { Player, both_dated, enter, mill_zoomed, player_with, right, screen_after }
+import ./player {
+  Player, both_dated, enter, mill_zoomed, player_in, player_with, right, screen_after,
+}
 import ./samples
 import ./valley
 
@@ -15,6 +17,21 @@ test "a small terminal asks for more room, and q still quits" {
   expect player.press("").contains("at least 80 by 24")
   _ = player.press("q")
   expect player.session.has_quit()
+}
+
+test "keys make no move while the terminal is too small" {
+  var player = player_in(1)
+  _ = player.press("x")
+  _ = player.lay(:holt_barn, 1986, 1961)
+  before = player.press("z")
+  expect before.contains("▲ 1961, no ring") and before.contains("- Bridge pile")
+  expect before.contains("score   6 ") and before.contains(" 0 mistakes")
+
+  player.session.resize((79, 24))
+  expect player.press("").contains("Make the terminal at least 80 by 24, or press q to quit.")
+  _ = player.press(right + "xm" + enter)
+  player.session.resize((80, 24))
+  expect player.press("") == before
 }
 
 // Random play hardly ever finds such a date.
