@@ -6,4 +6,4 @@ limits src/main.stet
 
   // What's drawn gets a score or its words only from Game.assess, which can keep them hidden.
   only src/record, src/game may use src/record.Record.score
-  only src/record, src/puzzle, src/game, src/app may use src/record.Record.verdict
+  only src/record, src/puzzle, src/game may use src/record.Record.verdict

@@ -1,9 +1,8 @@
 // The workbench: which beam the player holds, where she has laid it, and what she can do with it.
 part proofs/app, proofs/mistakes
 
-import ./game { Assessment, Game, Guess, Opinion }
+import ./game { Assessment, Game, Guess, Opinion, Refusal, Reply }
 import ./puzzle { Beam, Level, Puzzle, Source }
-import ./record { Verdict }
 import ./rings { Position, Year, present }
 import ./valley
 
@@ -18,15 +17,13 @@ const rings_kept_in_view = 70
 pub const year_digits = 4
 
 // What came of the player's last move.
-pub type Notice =
-  | dated(beam: Size)
-  | refused(Verdict)
-  | only_put_down
-  | not_its_date
-  | no_opinions_left
-  | set_aside(beam: Size)
-  | all_come_back
-  | wrong_year(Int)
+pub type Notice = dated(beam: Size) | set_aside(beam: Size) | all_come_back | refused(Refusal)
+
+// The screen itself shows an opinion or a win, so those need no notice.
+table notice_of(reply: Reply) -> Notice? {
+  :accepted         => none
+  :refused(refusal) => :refused(refusal)
+}
 
 pub type App {
   pub readonly valley_number: Int,
@@ -59,8 +56,8 @@ pub type App {
   claim if @lens is some(lens) { 0 < lens < @game.puzzle.beam(@held).rings.size }
 
   // At master level, a refusal never passes on the words that go with the score.
-  claim if @notice is some(:refused(verdict)) {
-    verdict is :too_short or @game.puzzle.level is :ordinary
+  claim if @notice is some(:refused(refusal)) and @game.puzzle.level is :master {
+    not refusal.tells_how_well_it_matches()
   }
 
 pub fn App.new(valley_number: Int, take puzzle: Puzzle) -> App {
@@ -331,15 +328,9 @@ pub fn App.date(edit self) {
   claim if is_right { @is_laid_out() } else { @held == was.held and @positions == was.positions }
   claim is_right or @is_aside == was.is_aside
 
-  position = @position()
-  if @game.date(@held, position) {
-    self = App.laid_out(@valley_number, @game, :dated(@held))
-  } else if position == @game.put_down_position() {
-    @notice = :only_put_down
-  } else if @level() is :master and @overlaps_enough() {
-    @notice = :not_its_date
-  } else {
-    @notice = :refused(@game.record().verdict(@beam().rings, position))
+  match @game.date(@held, @position()) {
+    :accepted => self = App.laid_out(@valley_number, @game, :dated(@held))
+    :refused(refusal) => @notice = :refused(refusal)
   }
 }
 
@@ -355,11 +346,7 @@ pub fn App.ask(edit self) {
   claim @held == old @held and @positions == old @positions and @game.mistakes == old @game.mistakes
   claim @is_aside == old @is_aside
 
-  @notice = match @game.ask(@held, @position()) {
-    :given => none
-    :too_short => :refused(:too_short)
-    :none_left => :no_opinions_left
-  }
+  @notice = notice_of(@game.ask(@held, @position()))
 }
 
 // Whether the beam in hand has this ring on the record, and it's among the newest 70 that it has.
@@ -416,5 +403,5 @@ pub fn App.name_year(edit self) {
   if @typed_year.size < year_digits { return }
   year = @typed_year.to_int() else panic("only digits are typed")
   @typed_year.clear()
-  @notice = if @game.name_year(year) { none } else { :wrong_year(year) }
+  @notice = notice_of(@game.name_year(year))
 }

@@ -5,6 +5,7 @@ import ./app { App, year_digits }
 import ./colors
 import ./keys
 import ./puzzle { Level, Puzzle }
+import ./refusals
 import ./rings { present }
 import ./valley
 
@@ -82,9 +83,7 @@ fn ask_year(edit app: App) {
     Run { text: "In what year was the oldest barn built?  ", style: colors.heading },
     Run { text: app.typed_year.pad_end(year_digits, '_'), style: colors.hopeful },
   ])
-  if app.notice is some(:wrong_year(year)) {
-    ui.label("✗ Not {year}. Look for the barn whose last ring is the earliest.", style: colors.dry)
-  }
+  if app.notice is some(:refused(refusal)) { refusals.show(refusal) }
 
   ui.spacer()
   keys.line([("0–9", "type the year"), ("Backspace", "erase"), ("Enter", "answer"), ("q", "quit")])

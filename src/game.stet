@@ -12,7 +12,28 @@ pub const max_opinions = 5
 // A date that she asked about, when this many beams were dated. It lapses once another is.
 pub data Opinion { beam: Size, position: Position, dated: Size }
 
-pub type Reply = given | too_short | none_left
+// What comes of offering a date, asking for an opinion or naming the barn's year.
+pub type Reply = accepted | refused(Refusal)
+
+// Why she's refused. refusals.stet has the words for each.
+pub type Refusal =
+  | too_short
+  | only_put_down
+  // A wrong date at the ordinary level gets one of these three, by its verdict.
+  | no_match
+  | partial_match
+  | near_miss(marked_year: Int?)
+  // A wrong date at master level gets this.
+  | not_its_date
+  | no_opinions_left
+  | wrong_year(Int)
+
+pub spec fn Refusal.tells_how_well_it_matches(self) -> Bool {
+  match self {
+    :no_match | :partial_match | :near_miss(_) => true
+    :too_short | :only_put_down | :not_its_date | :no_opinions_left | :wrong_year(_) => false
+  }
+}
 
 // How well a beam matches the record at one date.
 pub data Assessment { score: Int, verdict: Verdict }
@@ -70,25 +91,35 @@ pub fn Game.ask(edit self, beam: Size, position: Position) -> Reply {
   spec was = old self
   spec is_short = was.record().shared_rings(was.puzzle.beam(beam).rings, position) < 20
   spec is_new = not was.has_opinion(beam, position)
-  claim (result is :too_short) == is_short
-  claim (result is :none_left) == (not is_short and is_new and was.opinions.size == 5)
+  claim result
+    == if is_short {
+      Reply.refused(:too_short)
+    } else if is_new and was.opinions.size == 5 {
+      Reply.refused(:no_opinions_left)
+    } else {
+      Reply.accepted
+    }
+
   claim @opinions
-    == if result is :given and is_new {
+    == if result is :accepted and is_new {
       was.opinions + [Opinion { beam, position, dated: was.dated }]
     } else {
       was.opinions
     }
 
-  claim if result is :given { @has_opinion(beam, position) }
+  claim if result is :accepted { @has_opinion(beam, position) }
 
   // So asking is never a mistake, and dates nothing.
   claim identical(self, Game { ..old self, opinions: @opinions })
 
-  if not @record().overlaps_enough(@puzzle.beam(beam).rings, position) { return :too_short }
-  if @has_opinion(beam, position) { return :given }
-  if @opinions_left() == 0 { return :none_left }
+  if not @record().overlaps_enough(@puzzle.beam(beam).rings, position) {
+    return :refused(:too_short)
+  }
+
+  if @has_opinion(beam, position) { return :accepted }
+  if @opinions_left() == 0 { return :refused(:no_opinions_left) }
   @opinions.push(Opinion { beam, position, dated: @dated })
-  :given
+  :accepted
 }
 
 // Returns none if she has to judge that date by eye. The screen has no other way to get a score.
@@ -108,28 +139,28 @@ pub fn Game.assess(self, beam: Size, position: Position) -> Assessment? {
   }
 }
 
-// Returns whether the date was accepted. Too short an overlap is refused whether it's right or not,
-// so it isn't a mistake.
-pub fn Game.date(edit self, beam: Size, position: Position) -> Bool {
+// Offers a date for a beam. Too short an overlap is refused whether it's right or not, so it isn't
+// a mistake.
+pub fn Game.date(edit self, beam: Size, position: Position) -> Reply {
   require @dated <= beam < @puzzle.shed_size()
 
   // A wrong date is never accepted, and a right one that overlaps enough is never refused.
-  claim result
+  claim (result is :accepted)
     == (@puzzle.is_true_date(beam, position)
       and (old self).record().overlaps_enough(@puzzle.beam(beam).rings, position))
 
   // A stray never gets into the record.
-  claim if beam >= @puzzle.beams.size { not result and @record() == (old self).record() }
+  claim if beam >= @puzzle.beams.size { result is :refused(_) and @record() == (old self).record() }
 
   // What's accepted is that beam alone, and it outscored every other position.
-  claim if result {
+  claim if result is :accepted {
     beam == old @dated
       and @dated == beam + 1
       and (old self).record().outscores_all(@puzzle.beams[beam].rings, position)
   }
 
   // The record grows by that beam's rings, and keeps the years that it had.
-  claim if result {
+  claim if result is :accepted {
     @record().first_year() < (old self).record().first_year()
       and @record().adds_to((old self).record(), @puzzle.beams[beam].rings, position)
   }
@@ -145,7 +176,7 @@ pub fn Game.date(edit self, beam: Size, position: Position) -> Bool {
 
   // With fewer than twenty rings on the record, a date is neither accepted nor held against her.
   claim if (old self).record().shared_rings(@puzzle.beam(beam).rings, position) < 20 {
-    not result and @mistakes == old @mistakes
+    result is :refused(_) and @mistakes == old @mistakes
   }
 
   // Nor is she blamed for a beam that lies unmarked on the record's twentieth year.
@@ -155,26 +186,46 @@ pub fn Game.date(edit self, beam: Size, position: Position) -> Bool {
 
   // When the record grows every opinion lapses, and none is given back.
   claim @opinions == old @opinions
-  claim if result {
+  claim if result is :accepted {
     every opinion in @opinions { not @has_opinion(opinion.beam, opinion.position) }
   }
 
-  claim if not result { @dated == old @dated }
-  claim @puzzle == old @puzzle and @is_won == old @is_won
-
-  if not @record().overlaps_enough(@puzzle.beam(beam).rings, position) { return false }
-  if not @puzzle.is_true_date(beam, position) {
-    guess = Guess { beam, position }
-    if position != @put_down_position() and not @paid_for.has(guess) {
-      @paid_for.push(guess)
-      @mistakes += 1
-    }
-
-    return false
+  // At master level, a refusal never passes on the words that go with the score.
+  claim if result is :refused(refusal) and @puzzle.level is :master {
+    not refusal.tells_how_well_it_matches()
   }
 
-  @dated += 1
-  true
+  claim if result is :refused(_) { @dated == old @dated }
+  claim @puzzle == old @puzzle and @is_won == old @is_won
+
+  if not @record().overlaps_enough(@puzzle.beam(beam).rings, position) {
+    return :refused(:too_short)
+  }
+
+  if @puzzle.is_true_date(beam, position) {
+    @dated += 1
+    return :accepted
+  }
+
+  if position == @put_down_position() { return :refused(:only_put_down) }
+  guess = Guess { beam, position }
+  if not @paid_for.has(guess) {
+    @paid_for.push(guess)
+    @mistakes += 1
+  }
+
+  :refused(@refusal_of_wrong_date(beam, position))
+}
+
+// This says no more than the score line does, so a wrong date doesn't buy a clue.
+fn Game.refusal_of_wrong_date(self, beam: Size, position: Position) -> Refusal {
+  if @puzzle.level is :master { return :not_its_date }
+  match @record().verdict(@puzzle.beam(beam).rings, position) {
+    :too_short => :too_short
+    :poor => :no_match
+    :promising => :partial_match
+    :strong => :near_miss(position.missing_year())
+  }
 }
 
 // A wrong date that overlaps enough, isn't where the beam was put down and hasn't been paid for.
@@ -187,18 +238,23 @@ pub spec fn Game.is_mistake(self, beam: Size, position: Position) -> Bool {
     and not @paid_for.has(Guess { beam, position })
 }
 
-// Returns whether that's when the oldest barn was built. Nobody can know until the chain is dated.
-pub fn Game.name_year(edit self, year: Int) -> Bool {
+// Answers when the oldest barn was built. Nobody can know until the chain is dated.
+pub fn Game.name_year(edit self, year: Int) -> Reply {
   require @is_chain_dated() and not @is_won
-  claim result == @is_won
+  claim (result is :accepted) == @is_won
   claim @is_won
     == (@puzzle.beams.any(beam => beam.source.is_barn and beam.truth.bark_year == year)
       and @puzzle.beams.all(beam => not beam.source.is_barn or beam.truth.bark_year >= year))
   claim @mistakes == old @mistakes + if @is_won { 0 } else { 1 }
   claim @puzzle == old @puzzle and @dated == old @dated and @opinions == old @opinions
 
-  if year == @puzzle.barn_year() { @is_won = true } else { @mistakes += 1 }
-  @is_won
+  if year != @puzzle.barn_year() {
+    @mistakes += 1
+    return :refused(:wrong_year(year))
+  }
+
+  @is_won = true
+  :accepted
 }
 
 // While beams are left, one of them has a true match on the record that `date` accepts.

@@ -8,7 +8,8 @@ import ./ending
 import ./help
 import ./keys
 import ./puzzle { Beam, Level }
-import ./record { Verdict, min_overlap }
+import ./record { Verdict }
+import ./refusals
 import ./rings { Position, present }
 
 const min_columns = 80
@@ -184,7 +185,7 @@ fn score_line(app: App) {
 
 fn notice_line(app: App) {
   match app.notice {
-    none | some(:wrong_year(_)) => ui.label("")
+    none => ui.label("")
     some(:dated(index)) => {
       beam = app.game.puzzle.beams[index]
       reach = "The record now reaches {app.game.record().first_year()}."
@@ -197,29 +198,7 @@ fn notice_line(app: App) {
       ui.label("The {app.game.puzzle.beam(index).source.title} is set aside.")
     }
     some(:all_come_back) => ui.label("That was the last beam left, so they all come back.")
-    some(:refused(verdict)) => {
-      ui.label("✗ {refusal(verdict, app.position().missing_year())}", style: colors.dry)
-    }
-    some(:not_its_date) => ui.label("✗ That isn't its date.", style: colors.dry)
-    some(:no_opinions_left) => ui.label("✗ No second opinions are left.", style: colors.dry)
-    some(:only_put_down) => ui.label(
-      "✗ That's only where it was put down. Slide it along the record first.",
-      style: colors.dry,
-    )
-  }
-}
-
-// This says no more than the score does, so a wrong date doesn't buy a clue. Even a poor score can
-// be the true year's, if the mark is wrong.
-fn refusal(verdict: Verdict, marked_year: Int?) -> Text {
-  match verdict {
-    :too_short => "A beam has to share at least {min_overlap} rings with the record."
-    :poor => "The rings don't match here. Slide on, try another beam, or zoom in to see why."
-    :promising => "Only part of it matches. Zoom in: is a ring missing?"
-    :strong if marked_year is some(year) => {
-      "Close, but not the true match. Zoom in, and check the mark at {year}."
-    }
-    :strong => "Close, but not the true match. Zoom in, and look where the rings clash."
+    some(:refused(refusal)) => refusals.show(refusal)
   }
 }
 

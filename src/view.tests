@@ -34,12 +34,6 @@ test "keys make no move while the terminal is too small" {
   expect player.press("") == before
 }
 
-// Random play hardly ever finds such a date.
-test "a date that's strong but wrong, and has no mark, sends her to look for the clash" {
-  expect refusal(:strong, none)
-    == "Close, but not the true match. Zoom in, and look where the rings clash."
-}
-
 test "the score stays just under the chart, however tall the terminal is" {
   // Both sets of bars are the same height, so 24 rows leave one over.
   (size, spare_rows) = each(((80, 24), 1), ((80, 25), 0), ((130, 60), 0))
