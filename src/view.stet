@@ -95,7 +95,7 @@ fn workbench(edit app: App, columns: Size) {
 
   score_line(app)
   notice_line(app)
-  if app.level() is :master { opinions_line(edit app) } else { ui.separator() }
+  if app.level() is :master { opinions_line(app) } else { ui.separator() }
   ui.canvas(height: :fixed(shed_rows(app)), (edit frame) => draw_shed(edit frame, app))
   ui.spacer()
   keys.line(if app.lens is none { wide_keys } else { close_keys })
@@ -112,19 +112,18 @@ fn workbench(edit app: App, columns: Size) {
   if ui.is_pressed(:char('.')) { app.move_lens(1) }
   if ui.is_pressed(:char('m')) { app.toggle_mark() }
   if ui.is_pressed(:enter) { app.date() }
+  if app.level() is :master and ui.is_pressed(:char('s')) { app.ask() }
   if ui.is_pressed(:char('?')) { app.is_reading_help = true }
 }
 
 // The title and the line of keys are both full, so this takes the end of the rule above the shed.
-fn opinions_line(edit app: App) {
+fn opinions_line(app: App) {
   left = app.game.opinions_left().with_noun("opinion", "opinions")
   ui.row(gap: 2, () => {
     ui.column(width: :fill, () => ui.separator())
     keys.line([("s", "ask")])
     ui.label(left, style: colors.hopeful)
   })
-
-  if ui.is_pressed(:char('s')) { app.ask() }
 }
 
 fn scene(app: App) -> Scene {
