@@ -2,8 +2,9 @@
 part proofs/app, proofs/mistakes
 
 import ./game { Assessment, Game, Guess, Opinion, Refusal, Reply }
-import ./puzzle { Beam, Level, Puzzle, Source }
+import ./puzzle { Beam, Level, Puzzle }
 import ./rings { Position, Year, present }
+import ./shed { can_pick, names_between }
 import ./valley
 
 // How far the bark ring can get from the middle of the chart before the chart scrolls.
@@ -94,97 +95,6 @@ pub fn App.assessment(self) -> Assessment? {
   @game.assess(@held, @position())
 }
 
-// This is the list that's drawn, so it has to be the one that the claims below are about.
-pub fn App.shed(self) -> List<Size> {
-  claim result == in_order_of_name(@game.puzzle)
-
-  in_order_of_name(@game.puzzle)
-}
-
-// Returns the beams' indexes in order of name, since the puzzle's own order is the answer.
-fn in_order_of_name(puzzle: Puzzle) -> List<Size> {
-  // Every beam is there, and nothing else.
-  claim every beam in 0..puzzle.shed_size() { result.has(beam) }
-  claim every beam in result { beam < puzzle.shed_size() }
-
-  // The names strictly rise, so no beam is there twice.
-  claim every slot in 0..result.size {
-    every above in 0..slot {
-      Int(puzzle.beam(result[above]).source) < Int(puzzle.beam(result[slot]).source)
-    }
-  }
-
-  var shed = List<Size>()
-  for at, source in Source.all {
-    invariant every beam in 0..puzzle.shed_size() {
-      if Int(puzzle.beam(beam).source) < at { shed.has(beam) }
-    }
-
-    invariant every beam in shed {
-      beam < puzzle.shed_size() and Int(puzzle.beam(beam).source) < at
-    }
-
-    if puzzle.find(source) is some(beam) { shed.push(beam) }
-  }
-
-  shed
-}
-
-// The names strictly rise, so no beam is there twice.
-spec fn is_in_order_of_name(puzzle: Puzzle, beams: [Size]) -> Bool {
-  every slot in 0..beams.size {
-    every above in 0..slot {
-      beams[above] < puzzle.shed_size()
-        and beams[slot] < puzzle.shed_size()
-        and Int(puzzle.beam(beams[above]).source) < Int(puzzle.beam(beams[slot]).source)
-    }
-  }
-}
-
-fn undated(game: Game) -> List<Size> {
-  claim every beam in game.dated..game.puzzle.shed_size() { result.has(beam) }
-  claim every beam in result { game.dated <= beam < game.puzzle.shed_size() }
-  claim is_in_order_of_name(game.puzzle, result)
-
-  in_order_of_name(game.puzzle).filter(beam => not game.is_dated(beam))
-}
-
-// The beams that she can pick up, in the shed's order.
-fn App.choices(self) -> List<Size> {
-  claim every beam in 0..@positions.size {
-    if @can_pick(beam) { result.has(beam) }
-  }
-
-  claim every beam in result { @can_pick(beam) }
-  claim is_in_order_of_name(@game.puzzle, result)
-
-  undated(@game).filter(beam => not @is_aside[beam])
-}
-
-pub spec fn App.can_pick(self, beam: Int) -> Bool {
-  @game.dated <= beam < @is_aside.size and not @is_aside[beam]
-}
-
-// Whether the beam in hand is the first that she can pick after `from`, going around the shed. This
-// goes by the names alone, and not by which beams are strays or the order that they're dated in.
-pub spec fn App.holds_next_after(self, from: Size) -> Bool {
-  spec puzzle = @game.puzzle
-  from < puzzle.shed_size() and every beam in 0..puzzle.shed_size() {
-    if @can_pick(beam) {
-      names_between(puzzle.beam(from).source, @beam().source)
-        <= names_between(puzzle.beam(from).source, puzzle.beam(beam).source)
-    }
-  }
-}
-
-spec fn names_between(from: Source, to: Source) -> Int {
-  if Int(from) < Int(to) {
-    Int(to) - Int(from) - 1
-  } else {
-    Int(to) - Int(from) - 1 + Source.all.size
-  }
-}
-
 // Lays every beam over the old end of the record, and picks up the first that's undated.
 fn App.laid_out(valley_number: Int, take game: Game, notice: Notice?) -> App {
   require notice is none | some(:dated(_))
@@ -193,7 +103,7 @@ fn App.laid_out(valley_number: Int, take game: Game, notice: Notice?) -> App {
   start = game.put_down_position()
   positions = List.filled(game.puzzle.shed_size(), start)
   is_aside = List.filled(game.puzzle.shed_size(), false)
-  held = undated(game).first() else 0
+  held = shed.choices(game, is_aside).first() else 0
   App { valley_number, game, held, positions, is_aside, middle_year: start.bark_year + 3, notice }
 }
 
@@ -210,19 +120,25 @@ pub fn App.pick(edit self, step: Int) {
   require not @game.is_chain_dated()
   claim @game == old @game and @positions == old @positions and @is_aside == old @is_aside
   claim @lens is none
-
-  // A step down takes the next one in the list.
   claim if step == 1 { @holds_next_after(old @held) }
-  spec listed = (old self).choices()
-  claim if step == 1 and listed.find(old @held) is some(slot) {
-    listed.find(@held) == if slot + 1 < listed.size { slot + 1 } else { 0 }
-  }
 
-  choices = @choices()
+  choices = shed.choices(@game, @is_aside)
   at = choices.find(@held) else panic("the beam in hand is undated, and isn't set aside")
   @held = choices[(at + step).floor_mod(choices.size)]
   @lens = none
   @notice = none
+}
+
+// Whether the beam in hand is the first that she can pick after `from`, going around the shed. This
+// goes by the names alone, and not by which beams are strays or the order that they're dated in.
+pub spec fn App.holds_next_after(self, from: Size) -> Bool {
+  spec puzzle = @game.puzzle
+  from < puzzle.shed_size() and every beam in 0..puzzle.shed_size() {
+    if can_pick(@game, @is_aside, beam) {
+      names_between(puzzle.beam(from).source, @beam().source)
+        <= names_between(puzzle.beam(from).source, puzzle.beam(beam).source)
+    }
+  }
 }
 
 // Sets the beam in hand aside, and picks up the next. If it's the last one left they all come back
@@ -235,7 +151,10 @@ pub fn App.set_aside(edit self) {
 
   // Every beam is treated alike. All that matters is whether she has another to pick up.
   spec was = old self
-  spec has_another = any beam in 0..was.positions.size { beam != was.held and was.can_pick(beam) }
+  spec has_another = any beam in 0..was.positions.size {
+    beam != was.held and can_pick(was.game, was.is_aside, beam)
+  }
+
   claim every beam in 0..@positions.size {
     @is_aside[beam] == (has_another and (beam == was.held or was.is_aside[beam]))
   }
@@ -243,7 +162,7 @@ pub fn App.set_aside(edit self) {
   claim @notice == if has_another { Notice.set_aside(was.held) } else { Notice.all_come_back }
   claim @holds_next_after(was.held) and @lens is none
 
-  if @choices().size == 1 {
+  if shed.choices(@game, @is_aside).size == 1 {
     @is_aside = List.filled(@is_aside.size, false)
     @pick(1)
     @notice = :all_come_back

@@ -7,6 +7,7 @@ import ./keys
 import ./puzzle { Level, Puzzle }
 import ./refusals
 import ./rings { present }
+import ./shed
 import ./valley
 
 // The columns for a beam's name and years.
@@ -17,13 +18,12 @@ pub fn show(edit app: App) {
   ui.label("")
   ui.canvas(height: :fixed(puzzle.beams.size + 1), (edit frame) => draw_chain(edit frame, puzzle))
   ui.label("")
-  if not puzzle.strays.is_empty() { name_strays(app) }
+  if not puzzle.strays.is_empty() { name_strays(puzzle) }
   if app.game.is_won { celebrate(edit app) } else { ask_year(edit app) }
 }
 
-fn name_strays(app: App) {
-  puzzle = app.game.puzzle
-  strays = app.shed().filter(index => puzzle.is_stray(index))
+fn name_strays(puzzle: Puzzle) {
+  strays = shed.in_order_of_name(puzzle).filter(index => puzzle.is_stray(index))
   names = strays.map(index => puzzle.beam(index).source.title).join(" and the ")
   ui.label("The {names} grew in another valley.")
   ui.label("")

@@ -11,6 +11,7 @@ import ./puzzle { Beam, Level }
 import ./record { Verdict }
 import ./refusals
 import ./rings { Position, present }
+import ./shed
 
 const min_columns = 80
 const min_rows = 24
@@ -207,7 +208,7 @@ fn shed_rows(app: App) -> Int { max(app.game.puzzle.shed_size().ceil_div(2), min
 // A stray is drawn like any other undated beam.
 fn draw_shed(edit frame: Frame, app: App) {
   rows = shed_rows(app)
-  for slot, index in app.shed() {
+  for slot, index in shed.in_order_of_name(app.game.puzzle) {
     beam = app.game.puzzle.beam(index)
     name = beam.source.title.pad_end(20)
     (line, style) = if app.game.is_dated(index) {

@@ -79,20 +79,16 @@ fn App.pick_up_next_beam(edit self) {
   require not @game.is_chain_dated() and not @is_aside[@game.dated]
   claim @game == old @game and @held == @game.dated
 
-  spec choices = @choices()
+  spec wanted = @game.puzzle.beam(@game.dated).source
   while @held != @game.dated {
-    decreases presses_between(
-      choices.find(@held) else 0,
-      choices.find(@game.dated) else 0,
-      choices.size,
-    )
+    invariant @game == old @game and @is_aside == old @is_aside
+    decreases if @held == @game.dated { 0 } else { 1 + names_between(@beam().source, wanted) }
 
+    spec from = @beam().source
     @pick(1)
+    prove names_between(from, @beam().source) <= names_between(from, wanted)
+    prove @held == @game.dated or @beam().source != wanted
   }
-}
-
-spec fn presses_between(from: Int, to: Int, count: Int) -> Int {
-  if from <= to { to - from } else { to - from + count }
 }
 
 // The ← and → keys.
