@@ -1,21 +1,12 @@
-// The workbench: which beam the player holds, where she has laid it, and what she can do with it.
-part proofs/app, proofs/mistakes
+// The interface's state, and the player's moves at the workbench: which beam she holds, where she
+// has laid it, and what she can do with it.
+part barn_year, scrolling, proofs/app, proofs/mistakes
 
 import ./game { Assessment, Game, Guess, Opinion, Refusal, Reply }
 import ./puzzle { Beam, Level, Puzzle }
 import ./rings { Position, Year, present }
 import ./shed { can_pick, names_between }
 import ./valley
-
-// How far the bark ring can get from the middle of the chart before the chart scrolls.
-const room_before = 12
-const room_after = 34
-
-// The chart also scrolls to show the rings that the beam shares with the record, up to this many.
-// With a mark and `room_after`, they just fit the smallest screen.
-const rings_kept_in_view = 70
-
-pub const year_digits = 4
 
 // What came of the player's last move.
 pub type Notice = dated(beam: Size) | set_aside(beam: Size) | all_come_back | refused(Refusal)
@@ -266,61 +257,4 @@ pub fn App.ask(edit self) {
   claim @is_aside == old @is_aside
 
   @notice = notice_of(@game.ask(@held, @position()))
-}
-
-// Whether the beam in hand has this ring on the record, and it's among the newest 70 that it has.
-pub spec fn App.has_to_show(self, ring: Size) -> Bool {
-  ring < 70
-    and ring < @beam().rings.size
-    and @position().year_of(ring) >= @game.record().first_year()
-}
-
-// Scrolls a zoomed-out chart that's `years` wide, as little as it can. So calling it again changes
-// nothing.
-pub fn App.follow_beam(edit self, years: Size) {
-  require years >= 73
-  claim never panics
-  claim identical(self, App { ..old self, middle_year: @middle_year })
-
-  // The years that she needs are on the chart, wherever it was before.
-  claim every ring in 0..70 {
-    if @has_to_show(ring) {
-      0 <= @position().year_of(ring) - (@middle_year - years / 2) < years
-    }
-  }
-
-  position = @position()
-  innermost = min(@beam().rings.size, rings_kept_in_view) - 1
-  oldest = max(position.year_of(innermost), @game.record().first_year())
-  latest_middle = min(position.bark_year + room_before, oldest + years / 2)
-  @middle_year = @middle_year.clamp(position.bark_year - room_after, latest_middle)
-}
-
-pub fn App.type_digit(edit self, digit: Char) {
-  require digit.is_digit()
-  claim @game == old @game
-
-  if @typed_year.size < year_digits { @typed_year.push_char(digit) }
-}
-
-pub fn App.erase_digit(edit self) {
-  claim @game == old @game
-
-  _ = @typed_year.pop()
-}
-
-// A year that's only partly typed isn't an answer yet.
-pub fn App.name_year(edit self) {
-  require @game.is_chain_dated() and not @game.is_won
-
-  spec typed = old @typed_year
-  claim @game.is_won == (typed.size >= 4 and typed.to_int() == @game.puzzle.barn_year())
-  claim @game.mistakes
-    == old @game.mistakes + if typed.size >= 4 and not @game.is_won { 1 } else { 0 }
-  claim @game.puzzle == old @game.puzzle
-
-  if @typed_year.size < year_digits { return }
-  year = @typed_year.to_int() else panic("only digits are typed")
-  @typed_year.clear()
-  @notice = notice_of(@game.name_year(year))
 }
