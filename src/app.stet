@@ -95,10 +95,13 @@ fn App.laid_out(valley_number: Int, take game: Game, notice: Notice?) -> App {
   positions = List.filled(game.puzzle.shed_size(), start)
   is_aside = List.filled(game.puzzle.shed_size(), false)
   held = shed.choices(game, is_aside).first() else 0
-  App { valley_number, game, held, positions, is_aside, middle_year: start.bark_year + 3, notice }
+  middle_year = start.bark_year + middle_after_put_down
+  App { valley_number, game, held, positions, is_aside, middle_year, notice }
 }
 
-// No beam is marked or set aside, and each shares just the twenty oldest years of the record.
+// No beam is marked or set aside, and each shares just the twenty oldest years of the record. The
+// 19 is written out, so that a slip in `min_overlap` or `put_down_position` can't change both
+// sides.
 pub spec fn App.is_laid_out(self) -> Bool {
   not @is_aside.has(true) and every position in @positions {
     position.gap is none and position.bark_year == @game.record().first_year() + 19

@@ -20,6 +20,7 @@ pub fn App.erase_digit(edit self) {
 pub fn App.name_year(edit self) {
   require @game.is_chain_dated() and not @game.is_won
 
+  // The 4 is written out, so that a slip in `year_digits` can't change both sides.
   spec typed = old @typed_year
   claim @game.is_won == (typed.size >= 4 and typed.to_int() == @game.puzzle.barn_year())
   claim @game.mistakes

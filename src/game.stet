@@ -51,8 +51,11 @@ pub type Game {
 }
   claim @dated <= @puzzle.beams.size
   claim if @is_won { @dated == @puzzle.beams.size }
-  claim @opinions.size <= 5
   claim every opinion in @opinions { opinion.dated <= @dated }
+
+  // Here and in `ask`, the 5 is written out so that a slip in `max_opinions` can't change both
+  // sides.
+  claim @opinions.size <= 5
 
 pub fn Game.new(take puzzle: Puzzle) -> Game {
   claim result.puzzle == old puzzle
@@ -179,7 +182,8 @@ pub fn Game.date(edit self, beam: Size, position: Position) -> Reply {
     result is :refused(_) and @mistakes == old @mistakes
   }
 
-  // Nor is she blamed for a beam that lies unmarked on the record's twentieth year.
+  // Nor is she blamed for a beam that lies unmarked on the record's twentieth year. The 19 is
+  // written out for the same reason as in `is_mistake`.
   claim if position.gap is none and position.bark_year == (old self).record().first_year() + 19 {
     @mistakes == old @mistakes
   }
@@ -229,7 +233,8 @@ fn Game.refusal_of_wrong_date(self, beam: Size, position: Position) -> Refusal {
 }
 
 // A wrong date that overlaps enough, isn't where the beam was put down and hasn't been paid for.
-// Every date for a stray is wrong.
+// Every date for a stray is wrong. A beam is put down on the record's twentieth year, and the 19 is
+// written out so that a slip in `min_overlap` or `put_down_position` can't change both sides.
 pub spec fn Game.is_mistake(self, beam: Size, position: Position) -> Bool {
   beam < @puzzle.shed_size()
     and (beam >= @puzzle.beams.size or position != @puzzle.beams[beam].truth)

@@ -1,7 +1,7 @@
 // What the screen shows, and what each key does.
 import extra/term_ui as ui
 import extra/tui { Frame, Run, Style }
-import ./app { App }
+import ./app { App, min_chart_years }
 import ./chart { Scene }
 import ./colors
 import ./ending
@@ -17,6 +17,9 @@ const min_columns = 80
 const min_rows = 24
 const min_shed_rows = 4
 const shed_column_width = 40
+
+// So `follow_beam` always has the room that it requires.
+claim chart.wide_years(min_columns) >= min_chart_years
 
 const wide_keys: List<(Str, Str)> = [
   ("←→", "slide"),
