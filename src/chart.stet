@@ -158,7 +158,7 @@ fn draw_bar(edit frame: Frame, column: Int, columns: Size, band: Band, width: Wi
 }
 
 // Draws a span of years on one row, at a scale that the longest record fits.
-pub fn draw_span(edit frame: Frame, row: Int, first: Int, last: Int, cell: Str, style: Style) {
+fn draw_span(edit frame: Frame, row: Int, first: Int, last: Int, cell: Str, style: Style) {
   from = max(overview_column(frame, first), gutter)
   to = overview_column(frame, last)
   for column in from..=to { frame.put(column, row, cell, style) }
@@ -177,7 +177,7 @@ pub fn draw_overview(edit frame: Frame, scene: Scene) {
   draw_span(
     edit frame,
     0,
-    position.year_of(scene.beam.size - 1),
+    position.oldest_year(scene.beam.size),
     position.bark_year,
     "▒",
     colors.beam,

@@ -41,7 +41,7 @@ fn draw_chain(edit frame: Frame, puzzle: Puzzle) {
     colors.record,
   )
   for n, beam in puzzle.beams {
-    first = beam.truth.year_of(beam.rings.size - 1)
+    first = beam.truth.oldest_year(beam.rings.size)
     draw_timber(
       edit frame,
       n + 1,

@@ -20,11 +20,7 @@ fn ordinary_rules() {
     "Dry years leave narrow rings in every tree of this valley. You have the rings of one living "
       + "tree, and a shed of undated beams. When was the oldest barn built?"
   )
-  step(
-    "Pick",
-    "Just one beam at a time reaches the record, which takes {min_overlap} shared rings. "
-      + "Mill-sawn beams are the newest, then pit-sawn, then axe-hewn.",
-  )
+  pick_step()
   step(
     "Slide",
     "Move it along the old end of the record until the narrow rings line up. It scores 1 for "
@@ -47,11 +43,7 @@ fn master_rules() {
     "Dry years leave narrow rings in every tree of this valley. There's no score at master level, "
       + "so date the beams by eye. When was the oldest barn built?"
   )
-  step(
-    "Pick",
-    "Just one beam at a time reaches the record, which takes {min_overlap} shared rings. "
-      + "Mill-sawn beams are the newest, then pit-sawn, then axe-hewn.",
-  )
+  pick_step()
   step(
     "Slide",
     "Move it along the old end of the record until its narrow rings line up. At least three "
@@ -73,6 +65,14 @@ fn master_rules() {
     "Strays",
     "Two beams grew in another valley, and have no date here. They look like the rest, with any "
       + "tool marks. Date the other eight to finish.",
+  )
+}
+
+fn pick_step() {
+  step(
+    "Pick",
+    "Just one beam at a time reaches the record, which takes {min_overlap} shared rings. "
+      + "Mill-sawn beams are the newest, then pit-sawn, then axe-hewn.",
   )
 }
 

@@ -22,6 +22,9 @@ pub fn Position.year_of(self, ring: Size) -> Int {
   if @gap is some(newer) and ring >= newer { @bark_year - ring - 1 } else { @bark_year - ring }
 }
 
+// The year of the innermost ring, for a beam of `ring_count` rings.
+pub fn Position.oldest_year(self, ring_count: Size) -> Int { @year_of(ring_count - 1) }
+
 // Returns the ring that falls in this year, for a beam of `ring_count` rings.
 pub fn Position.ring_in(self, year: Year, ring_count: Size) -> Size? {
   claim every ring in 0..ring_count { (result == ring) == (@year_of(ring) == year) }

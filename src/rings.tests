@@ -1,13 +1,13 @@
 test "rings count back a year each from the bark" {
   position = Position { bark_year: 1900 }
   expect [0, 1, 2, 3].map(ring => position.year_of(ring)) == [1900, 1899, 1898, 1897]
-  expect position.missing_year() is none
+  expect position.missing_year() is none and position.oldest_year(4) == 1897
 }
 
 test "a missing ring shifts only the earlier rings" {
   position = Position { bark_year: 1900, gap: 2 }
   expect [0, 1, 2, 3].map(ring => position.year_of(ring)) == [1900, 1899, 1897, 1896]
-  expect position.missing_year() == 1898
+  expect position.missing_year() == 1898 and position.oldest_year(4) == 1896
 }
 
 test "the missing year, and years past either end, have no ring" {

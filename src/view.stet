@@ -164,7 +164,7 @@ table verdict_look(verdict: Verdict) -> (Str, Style) {
 }
 
 fn span(beam: Beam, position: Position) -> Text {
-  "{position.year_of(beam.rings.size - 1)}–{position.bark_year}"
+  "{position.oldest_year(beam.rings.size)}–{position.bark_year}"
 }
 
 fn score_line(app: App) {
