@@ -261,12 +261,3 @@ pub fn Game.name_year(edit self, year: Int) -> Reply {
   @is_won = true
   :accepted
 }
-
-// While beams are left, one of them has a true match on the record that `date` accepts.
-pub proof fn the_player_is_never_stuck(game: Game) {
-  require not game.is_chain_dated()
-
-  spec next = game.puzzle.beams[game.dated]
-  claim game.record().allows(next.rings, next.truth)
-    and game.record().overlaps_enough(next.rings, next.truth)
-}

@@ -15,7 +15,6 @@ import ./shed
 
 const min_columns = 80
 const min_rows = 24
-const min_shed_rows = 4
 const shed_column_width = 40
 
 // So `follow_beam` always has the room that it requires.
@@ -206,7 +205,7 @@ fn notice_line(app: App) {
 }
 
 // The shed has two columns.
-fn shed_rows(app: App) -> Int { max(app.game.puzzle.shed_size().ceil_div(2), min_shed_rows) }
+fn shed_rows(app: App) -> Int { app.game.puzzle.shed_size().ceil_div(2) }
 
 // A stray is drawn like any other undated beam.
 fn draw_shed(edit frame: Frame, app: App) {

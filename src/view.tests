@@ -37,7 +37,8 @@ test "keys make no move while the terminal is too small" {
 test "the score stays just under the chart, however tall the terminal is" {
   // Both sets of bars are the same height, so 24 rows leave one over.
   (size, spare_rows) = each(((80, 24), 1), ((80, 25), 0), ((130, 60), 0))
-  var player = Player.new(size)
+  var player = player_in(1)
+  player.session.resize(size)
   screen = player.press("z")
   lines = screen.lines()
   lens_row = lines.find_where(line => line.contains("▲")) else panic("there's no lens")
