@@ -28,7 +28,7 @@ pub type App {
   pub readonly is_aside: List<Bool>,
   pub readonly middle_year: Int,
   // While she's zoomed in, this is how many years before the bark the lens is. It's always a year
-  // that could be the missing one.
+  // that she could mark.
   pub readonly lens: Size? = none,
   pub readonly typed_year: Text = "",
   pub readonly notice: Notice? = none,
@@ -104,7 +104,7 @@ fn App.laid_out(valley_number: Int, take game: Game, notice: Notice?) -> App {
 // sides.
 pub spec fn App.is_laid_out(self) -> Bool {
   not @is_aside.has(true) and every position in @positions {
-    position.gap is none and position.bark_year == @game.record().first_year() + 19
+    position.mark is none and position.bark_year == @game.record().first_year() + 19
   }
 }
 
@@ -170,7 +170,7 @@ pub fn App.set_aside(edit self) {
 
 // The beam stops when its bark ring reaches either end of the record.
 pub fn App.slide(edit self, years: Int) {
-  claim @moved_only_the_beam_in_hand(old self) and @position().gap == (old self).position().gap
+  claim @moved_only_the_beam_in_hand(old self) and @position().mark == (old self).position().mark
 
   first_year = @game.record().first_year()
   edit position = @positions[@held]
@@ -196,7 +196,7 @@ pub fn App.toggle_zoom(edit self) {
 
   position = @position()
   overlap = min(position.bark_year - @game.record().first_year() + 1, @beam().rings.size)
-  @put_lens(position.gap else overlap / 2)
+  @put_lens(position.mark else overlap / 2)
 }
 
 pub fn App.move_lens(edit self, years: Int) {
@@ -215,7 +215,7 @@ pub fn App.toggle_mark(edit self) {
 
   lens = @lens else return
   edit position = @positions[@held]
-  position.gap = if position.gap == lens { none } else { lens }
+  position.mark = if position.mark == lens { none } else { lens }
   @notice = none
 }
 

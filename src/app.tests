@@ -7,7 +7,7 @@ test "a valley can be won from the start" {
   expect app.game.is_won and app.game.mistakes == 0
 }
 
-test "it can still be won after a stray mark, a slide to either end and a wrong date" {
+test "it can still be won after a wrong mark, a slide to either end and a wrong date" {
   var app = App.new(1, small_puzzle())
   for _ in 0..2 {
     app.slide(each(-100, 100))

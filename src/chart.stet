@@ -58,7 +58,7 @@ pub fn draw_wide(edit frame: Frame, scene: Scene, middle_year: Int) {
     }
 
     if lines_up { frame.put(column, upper.end(), line, colors.dry) }
-    if scene.position.missing_year() == year {
+    if scene.position.marked_year() == year {
       frame.put(column, lower.end() - 1, "∅", colors.heading)
     }
   }
@@ -73,7 +73,7 @@ pub fn draw_wide(edit frame: Frame, scene: Scene, middle_year: Int) {
   )
 }
 
-table fit_mark(fit: Fit) -> (Str, Style) {
+table fit_symbol(fit: Fit) -> (Str, Style) {
   :agrees     => ("=", colors.good)
   :clashes    => ("✗", colors.dry)
   :off_record => ("", colors.plain)
@@ -101,23 +101,23 @@ pub fn draw_close(edit frame: Frame, scene: Scene, lens_year: Int, shows_fit: Bo
 
     if scene.beam_width_in(year) is some(width) {
       if shows_fit {
-        (mark, style) = fit_mark(scene.record.fit(width, year))
-        frame.put(column + 1, seam, mark, style)
+        (symbol, style) = fit_symbol(scene.record.fit(width, year))
+        frame.put(column + 1, seam, symbol, style)
       }
 
       frame.put(column, seam + 1, "{width}".pad_start(2), colors.beam)
       draw_bar(edit frame, column, 2, lower, width, colors.beam)
     }
 
-    is_missing = scene.position.missing_year() == year
-    if is_missing { frame.put(column + 1, seam + 1, "∅", colors.heading) }
+    is_marked = scene.position.marked_year() == year
+    if is_marked { frame.put(column + 1, seam + 1, "∅", colors.heading) }
     if year == lens_year {
       for row in seam - 1..=seam + 1 {
         frame.put(column - 1, row, "[", colors.heading)
         frame.put(column + 2, row, "]", colors.heading)
       }
 
-      note = if is_missing { ", no ring" } else { "" }
+      note = if is_marked { ", no ring" } else { "" }
       frame.put(column, lower.end(), "▲ {year}{note}", colors.heading)
     }
   }

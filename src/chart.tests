@@ -65,7 +65,7 @@ test "zoomed in, the rings clash from the missing year back" {
 }
 
 test "zoomed in, a mark moves the earlier rings back into line" {
-  expect close(Position { bark_year: 2025, gap: 2 })[2..] == [
+  expect close(Position { bark_year: 2025, mark: 2 })[2..] == [
     "       32 16  8 24[ 2]32 16  8",
     "           =  =  =[  ] =  =",
     "          16  8 24[ ∅]32 16",

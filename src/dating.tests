@@ -67,7 +67,7 @@ fn Player.advice(edit self) -> Text {
 // At the true year, no slide and no other beam can help, and a mark can only be changed zoomed in.
 test "if only the mark is wrong, the refusal tells her to zoom in, whatever the score" (
   number: Int,
-  stray_mark: u8,
+  choice: u8,
 ) {
   set_time_limit(120s)
   run_as_written()
@@ -75,11 +75,11 @@ test "if only the mark is wrong, the refusal tells her to zoom in, whatever the 
   for beam in copy player.app.game.puzzle.beams {
     while player.app.held != player.app.game.dated { player.app.pick(1) }
     player.app.slide(beam.truth.bark_year - player.app.position().bark_year)
-    if beam.truth.gap is not none { expect player.advice().contains("zoom in") }
+    if beam.truth.mark is not none { expect player.advice().contains("zoom in") }
 
-    gap = 1 + stray_mark % (beam.rings.size - 1)
-    player.mark(beam.truth.bark_year - gap)
-    if beam.truth.gap != gap { expect player.advice().contains("zoom in") }
+    mark = 1 + choice % (beam.rings.size - 1)
+    player.mark(beam.truth.bark_year - mark)
+    if beam.truth.mark != mark { expect player.advice().contains("zoom in") }
     player.app.play_next_beam()
   }
 }

@@ -184,7 +184,7 @@ pub fn Game.date(edit self, beam: Size, position: Position) -> Reply {
 
   // Nor is she blamed for a beam that lies unmarked on the record's twentieth year. The 19 is
   // written out for the same reason as in `is_mistake`.
-  claim if position.gap is none and position.bark_year == (old self).record().first_year() + 19 {
+  claim if position.mark is none and position.bark_year == (old self).record().first_year() + 19 {
     @mistakes == old @mistakes
   }
 
@@ -228,7 +228,7 @@ fn Game.refusal_of_wrong_date(self, beam: Size, position: Position) -> Refusal {
     :too_short => :too_short
     :poor => :no_match
     :promising => :partial_match
-    :strong => :near_miss(position.missing_year())
+    :strong => :near_miss(position.marked_year())
   }
 }
 
@@ -239,7 +239,7 @@ pub spec fn Game.is_mistake(self, beam: Size, position: Position) -> Bool {
   beam < @puzzle.shed_size()
     and (beam >= @puzzle.beams.size or position != @puzzle.beams[beam].truth)
     and @record().overlaps_enough(@puzzle.beam(beam).rings, position)
-    and not (position.gap is none and position.bark_year == @record().first_year() + 19)
+    and not (position.mark is none and position.bark_year == @record().first_year() + 19)
     and not @paid_for.has(Guess { beam, position })
 }
 

@@ -12,8 +12,8 @@ test "dating the chain in order lengthens the record, and naming the year wins" 
 test "a wrong year or a misplaced missing ring is a mistake, and leaves the record alone" {
   var game = Game.new(small_puzzle())
   wrong = each(
-    Position { bark_year: 2001, gap: 15 },
-    Position { bark_year: 2000, gap: 14 },
+    Position { bark_year: 2001, mark: 15 },
+    Position { bark_year: 2000, mark: 14 },
     Position { bark_year: 2000 },
   )
   expect game.date(0, wrong) is :refused(_)
@@ -24,7 +24,7 @@ test "a wrong date's refusal goes by its verdict, and a near miss has the mark's
   var game = Game.new(small_puzzle())
   expect game.date(0, Position { bark_year: 2010 }) == :refused(:no_match)
   expect game.date(0, Position { bark_year: 2000 }) == :refused(:partial_match)
-  expect game.date(0, Position { bark_year: 2000, gap: 14 }) == :refused(:near_miss(1986))
+  expect game.date(0, Position { bark_year: 2000, mark: 14 }) == :refused(:near_miss(1986))
 
   // Only a true date is likely to be strong with no mark, so this one has to stand in.
   whole_mill = samples.beam(:mill, 2000, 1940)
@@ -48,8 +48,8 @@ test "the barn's first ring, or another beam's year, doesn't win" {
 test "mistakes add up without a limit, and outlast a right answer" {
   var game = Game.new(small_puzzle())
   for bark_year in 1990..2020 {
-    for gap in 1..=10 {
-      expect game.date(1, Position { bark_year, gap }) is :refused(_)
+    for mark in 1..=10 {
+      expect game.date(1, Position { bark_year, mark }) is :refused(_)
     }
   }
 

@@ -76,9 +76,9 @@ test "in any master valley, three lines show at each true year, unless the page 
     _ = player.press("")
     player.app.slide(beam.truth.bark_year - 2026)
     unmarked = player.press("")
-    expect years_lined_up(unmarked).size >= 3 or (beam.truth.gap is not none and is_warned)
+    expect years_lined_up(unmarked).size >= 3 or (beam.truth.mark is not none and is_warned)
 
-    marked = player.lay(beam.source, beam.truth.bark_year, beam.truth.missing_year())
+    marked = player.lay(beam.source, beam.truth.bark_year, beam.truth.marked_year())
     expect years_lined_up(marked).size >= 3
     expect player.mistakes_after_enter() == 0
   }
@@ -110,10 +110,10 @@ test "in any valley, only the right mark reads strong at a true year, unless the
   is_warned = player.read_rules().contains(wrong_mark_can_be_strong)
   puzzle = player.app.game.puzzle
   for n, beam in puzzle.beams {
-    for gap in 0..beam.rings.size {
-      position = Position { ..beam.truth, gap: if gap == 0 { none } else { gap } }
+    for mark in 0..beam.rings.size {
+      position = Position { ..beam.truth, mark: if mark == 0 { none } else { mark } }
       if puzzle.records[n].verdict(beam.rings, position) is :strong and position != beam.truth {
-        expect position.gap is not none and is_warned
+        expect position.mark is not none and is_warned
       }
     }
   }

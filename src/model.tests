@@ -22,35 +22,36 @@ table Key      | bytes: Str {
   ask          | "s"
 }
 
-// A beam, and where it lies. `blank` is how many rings lie outside its mark, or 0 if it has none.
+// A beam, and where it lies. `mark` is how many rings lie outside the marked year, or 0 if it has
+// none.
 data Timber {
   beam: Beam,
   is_stray: Bool = false,
   is_dated: Bool = false,
   is_aside: Bool = false,
   bark_year: Int = 0,
-  blank: Int = 0,
+  mark: Int = 0,
 }
 
 // Its rings from the bark inward, one slot for each year.
 fn Timber.row(self) -> List<Int?> {
   var row: List<Int?> = @beam.rings.map(width => some(Int(width)))
-  if @blank > 0 { row.insert(@blank, none) }
+  if @mark > 0 { row.insert(@mark, none) }
   row
 }
 
 fn Timber.span(self) -> Text { "{@bark_year - @row().size + 1}–{@bark_year}" }
 
 fn Timber.marked_year(self) -> Int? {
-  if @blank > 0 { @bark_year - @blank } else { none }
+  if @mark > 0 { @bark_year - @mark } else { none }
 }
 
 fn Timber.can_be_picked(self) -> Bool { not @is_dated and not @is_aside }
 
-fn Timber.true_blank(self) -> Int { @beam.truth.gap else 0 }
+fn Timber.true_mark(self) -> Int { @beam.truth.mark else 0 }
 
 // A date for the beam in this slot of the shed.
-data Guess { slot: Int, bark_year: Int, blank: Int }
+data Guess { slot: Int, bark_year: Int, mark: Int }
 
 // The record maps years to widths, and the shed is in order of name.
 data Model {
@@ -89,7 +90,7 @@ fn Model.first_year(self) -> Int { 2027 - @record.size }
 fn Model.is_finished(self) -> Bool { @shed.count(timber => timber.is_dated) == 8 }
 
 fn Model.guess(self) -> Guess {
-  Guess { slot: @held, bark_year: @shed[@held].bark_year, blank: @shed[@held].blank }
+  Guess { slot: @held, bark_year: @shed[@held].bark_year, mark: @shed[@held].mark }
 }
 
 fn Model.shows_score(self) -> Bool { not @is_master or @opinions.has(@guess()) }
@@ -116,7 +117,7 @@ fn Model.lay_out(edit self) {
   start = @first_year() + 19
   for edit timber in @shed {
     timber.is_aside = false
-    if not timber.is_dated { (timber.bark_year, timber.blank) = (start, 0) }
+    if not timber.is_dated { (timber.bark_year, timber.mark) = (start, 0) }
   }
 
   @held = @shed.find_where(timber => not timber.is_dated) else 0
@@ -137,18 +138,12 @@ fn Model.press(edit self, key: Key) {
     :aside => @set_aside()
     :zoom => {
       middle = max(min(@shared_years(), timber.beam.rings.size) / 2, 1)
-      @lens = if @lens is not none {
-        none
-      } else if timber.blank > 0 {
-        timber.blank
-      } else {
-        middle
-      }
+      @lens = if @lens is not none { none } else if timber.mark > 0 { timber.mark } else { middle }
     }
     :lens_earlier => @lens = @lens.map(lens => min(lens + 1, timber.beam.rings.size - 1))
     :lens_later => @lens = @lens.map(lens => max(lens - 1, 1))
     :mark => if @lens is some(lens) {
-      @shed[@held].blank = if timber.blank == lens { 0 } else { lens }
+      @shed[@held].mark = if timber.mark == lens { 0 } else { lens }
     }
     :date => @date(timber)
     :ask => if @is_master { @ask() }
@@ -203,8 +198,8 @@ fn Model.date(edit self, timber: Timber) {
 
   if timber.is_stray
       or timber.bark_year != timber.beam.truth.bark_year
-      or timber.blank != timber.true_blank() {
-    if timber.blank == 0 and @shared_years() == 20 {
+      or timber.mark != timber.true_mark() {
+    if timber.mark == 0 and @shared_years() == 20 {
       @refusal = "✗ That's only where it was put down."
     } else {
       @paid_for.add(guess)
@@ -234,7 +229,7 @@ fn Model.date(edit self, timber: Timber) {
 
 fn Model.score(self) -> Int {
   timber = @shed[@held]
-  var score = if timber.blank > 0 { -1 } else { 0 }
+  var score = if timber.mark > 0 { -1 } else { 0 }
   for age, slot in timber.row() {
     if slot is some(width) and @record.get(timber.bark_year - age) is some(known) {
       score += if (known - width).abs() <= 3 { 1 } else { -1 }
@@ -291,14 +286,14 @@ fn Model.shed_entry(self, slot: Int) -> Text {
   timber = @shed[slot]
   name = timber.beam.source.title
   if timber.is_dated { return "✓ {name} {timber.span()}" }
-  marks = match timber.beam.truth.bark_year {
+  tool_marks = match timber.beam.truth.bark_year {
     0..=1809 => "axe-hewn"
     1810..=1899 => "pit-sawn"
     else => "mill-sawn"
   }
 
-  if timber.is_aside { return "- {name} {marks}" }
-  if slot == @held { "▸ {name} {marks}" } else { "{name} {marks}" }
+  if timber.is_aside { return "- {name} {tool_marks}" }
+  if slot == @held { "▸ {name} {tool_marks}" } else { "{name} {tool_marks}" }
 }
 
 // The true date of the newest undated beam that grew here.
@@ -306,7 +301,7 @@ fn Model.right_guess(self) -> Guess {
   slot = @shed.find_max_by(
     timber => (not timber.is_dated and not timber.is_stray, timber.beam.truth.bark_year)
   ) else panic("there are no beams")
-  Guess { slot, bark_year: @shed[slot].beam.truth.bark_year, blank: @shed[slot].true_blank() }
+  Guess { slot, bark_year: @shed[slot].beam.truth.bark_year, mark: @shed[slot].true_mark() }
 }
 
 // Returns a key that brings the beam nearer to that date, or none once it's there.
@@ -323,9 +318,9 @@ fn Model.key_toward(self, guess: Guess) -> Key? {
     return if off < -5 { :ten_earlier } else { :earlier }
   }
 
-  if timber.blank == guess.blank { return none }
+  if timber.mark == guess.mark { return none }
   lens = @lens else return :zoom
-  target = if guess.blank > 0 { guess.blank } else { timber.blank }
+  target = if guess.mark > 0 { guess.mark } else { timber.mark }
   if lens < target { :lens_earlier } else if lens > target { :lens_later } else { :mark }
 }
 
@@ -429,15 +424,15 @@ fn Pair.date(edit self, guess: Guess) {
 // can be by the bark, on the record's first year or just off it.
 fn Model.guess_near_old_end(self, choice: u8) -> Guess {
   years = 19 + Int(choice) % 3
-  blank = [0, 1, years - 1, years][choice / 3 % 4]
-  Guess { slot: @held, bark_year: @first_year() + years - 1, blank }
+  mark = [0, 1, years - 1, years][choice / 3 % 4]
+  Guess { slot: @held, bark_year: @first_year() + years - 1, mark }
 }
 
 // Returns the next beam's true year, with a mark on any of its rings or none.
 fn Model.guess_with_any_mark(self, choice: u8) -> Guess {
   guess = @right_guess()
   rings = @shed[guess.slot].beam.rings.size
-  Guess { ..guess, blank: rings - 1 - choice % rings }
+  Guess { ..guess, mark: rings - 1 - choice % rings }
 }
 
 // Goes back to one of her earlier dates and presses the key, if any was for a beam that's still

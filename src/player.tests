@@ -50,18 +50,18 @@ pub fn Player.mistakes_after_enter(edit self) -> Int {
 // out before and after.
 pub fn Player.lay(edit self, source: Source, bark_year: Int, marked_year: Int? = none) -> Text {
   while @app.beam().source != source { _ = @press(down) }
-  if @app.position().gap is not none { _ = @press("zmz") }  // The lens starts on the mark.
+  if @app.position().mark is not none { _ = @press("zmz") }  // The lens starts on the mark.
   _ = @press(steps(bark_year - @app.position().bark_year, left, right))
   if marked_year is some(year) { @mark(year) }
 
-  expect @app.position().bark_year == bark_year and @app.position().missing_year() == marked_year
+  expect @app.position().bark_year == bark_year and @app.position().marked_year() == marked_year
   @press("")
 }
 
 // Lays the beam that's next in the chain at its true date.
 pub fn Player.lay_next_beam(edit self) -> Text {
   beam = copy @app.game.puzzle.beams[@app.game.dated]
-  @lay(beam.source, beam.truth.bark_year, beam.truth.missing_year())
+  @lay(beam.source, beam.truth.bark_year, beam.truth.marked_year())
 }
 
 // Zooms in, takes the lens to that year, presses m and zooms out.

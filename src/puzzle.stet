@@ -111,7 +111,7 @@ pub spec fn is_link(before: Record, beam: Beam, after: Record) -> Bool {
 pub spec fn words_lead_to(beam: Beam, record: Record) -> Bool {
   bark_year = beam.truth.bark_year
   if record.defined_verdict(beam.rings, beam.truth) != :strong { return false }
-  if beam.truth.gap is none { return true }
+  if beam.truth.mark is none { return true }
   if bark_year == 0 { return false }
   newer_part = record.defined_verdict(beam.rings, Position { bark_year })
   older_part = record.defined_verdict(beam.rings, Position { bark_year: bark_year - 1 })
@@ -184,7 +184,7 @@ pub fn Beam.is_findable(self, record: Record) -> Bool {
   claim result == words_lead_to(self, record)
 
   if record.verdict(@rings, @truth) != :strong { return false }
-  if @truth.gap is none { return true }
+  if @truth.mark is none { return true }
   verdicts = [0, 1].map(slip => {
     record.verdict(@rings, Position { bark_year: @truth.bark_year - slip })
   })
@@ -223,8 +223,8 @@ pub fn Puzzle.oldest_barn(self) -> read Beam { @beams[@beams.size - 1] }
 // A barn went up in the year that its timber was felled.
 pub fn Puzzle.barn_year(self) -> Year { @oldest_barn().truth.bark_year }
 
-// The marks never point away from the beam to try next: none that comes after it looks newer.
-pub proof fn the_next_beam_has_the_newest_marks(puzzle: Puzzle, next: Size, later: Size) {
+// The tool marks never point away from the beam to try next: none that comes after it looks newer.
+pub proof fn the_next_beam_has_the_newest_tool_marks(puzzle: Puzzle, next: Size, later: Size) {
   require next < later < puzzle.beams.size
 
   claim Int(puzzle.beams[later].tool_marks()) <= Int(puzzle.beams[next].tool_marks())

@@ -42,7 +42,7 @@ test "a true match that another position beats isn't offered" {
 }
 
 test "a missing ring that's put in the wrong place isn't offered" {
-  misplaced = Beam { ..mill(), truth: Position { bark_year: 2000, gap: each(none, 14, 16) } }
+  misplaced = Beam { ..mill(), truth: Position { bark_year: 2000, mark: each(none, 14, 16) } }
   expect not is_offered([misplaced, barn()])
 }
 
@@ -69,7 +69,7 @@ test "a beam that looks strong before its missing ring is marked isn't offered" 
   lopsided = Beam {
     source: :holt_barn,
     rings: widths(2020, missing + 1) + widths(missing - 1, 1940),
-    truth: Position { bark_year: 2020, gap: 2020 - missing },
+    truth: Position { bark_year: 2020, mark: 2020 - missing },
   }
 
   expect is_best_match(lopsided) and not is_offered([lopsided])
@@ -82,8 +82,8 @@ test "a beam that shows no sign of a match before its missing ring is marked isn
 }
 
 test "the tool marks change in 1810 and 1900" {
-  marks = [1809, 1810, 1899, 1900].map(year => beam(:inn, year, 1780).tool_marks())
-  expect marks == [:axe_hewn, :pit_sawn, :pit_sawn, :mill_sawn]
+  tool_marks = [1809, 1810, 1899, 1900].map(year => beam(:inn, year, 1780).tool_marks())
+  expect tool_marks == [:axe_hewn, :pit_sawn, :pit_sawn, :mill_sawn]
 }
 
 // Master valley 1, with the names of an ordinary valley's beams and no strays yet.

@@ -53,11 +53,11 @@ pub fn Record.score(self, beam: [Width], position: Position) -> Int {
 }
 
 fn mark_cost(position: Position) -> Int {
-  if position.gap is none { 0 } else { 1 }
+  if position.mark is none { 0 } else { 1 }
 }
 
 pub spec fn Record.defined_score(self, beam: [Width], position: Position) -> Int {
-  @tally(beam, position, beam.size) - if position.gap is not none { 1 } else { 0 }
+  @tally(beam, position, beam.size) - if position.mark is not none { 1 } else { 0 }
 }
 
 // The points for the beam's outermost `count` rings.
@@ -67,7 +67,7 @@ spec fn Record.tally(self, beam: [Width], position: Position, count: Int) -> Int
   age = present
     - position.bark_year
     + ring
-    + if position.gap is some(gap) and gap <= ring { 1 } else { 0 }
+    + if position.mark is some(mark) and mark <= ring { 1 } else { 0 }
   points = if age >= @widths.size {
     0
   } else if -3 <= @widths[age] - beam[ring] <= 3 {
@@ -169,7 +169,7 @@ pub spec fn Record.outscores_all(self, beam: [Width], position: Position) -> Boo
 spec fn Record.outscores(self, beam: [Width], position: Position, other: Position) -> Bool {
   is_rival = other != position
     and other.bark_year > present - @widths.size
-    and (other.gap is none or (other.gap is some(gap) and 0 < gap < beam.size))
+    and (other.mark is none or (other.mark is some(mark) and 0 < mark < beam.size))
   not is_rival or @defined_score(beam, other) < @defined_score(beam, position)
 }
 
@@ -182,14 +182,14 @@ pub fn Record.is_best_match(self, beam: [Width], position: Position) -> Bool {
       if other.bark_year < bark_year { @outscores(beam, position, other) }
     }
 
-    for gap in 0..max(beam.size, 1) {
+    for mark in 0..max(beam.size, 1) {
       invariant every other: Position {
-        if other.bark_year == bark_year and (other.gap else 0) < gap {
+        if other.bark_year == bark_year and (other.mark else 0) < mark {
           @outscores(beam, position, other)
         }
       }
 
-      rival = Position { bark_year, gap: if gap == 0 { none } else { gap } }
+      rival = Position { bark_year, mark: if mark == 0 { none } else { mark } }
       if rival != position and @score(beam, rival) >= best { return false }
     }
   }
@@ -204,7 +204,7 @@ pub spec fn Record.is_nowhere_strong(self, beam: [Width]) -> Bool {
 
 spec fn Record.is_strong_at(self, beam: [Width], position: Position) -> Bool {
   position.bark_year > present - @widths.size
-    and (position.gap is none or (position.gap is some(gap) and 0 < gap < beam.size))
+    and (position.mark is none or (position.mark is some(mark) and 0 < mark < beam.size))
     and @defined_verdict(beam, position) == :strong
 }
 
@@ -216,14 +216,14 @@ pub fn Record.has_strong_match(self, beam: [Width]) -> Bool {
       if other.bark_year < bark_year { not @is_strong_at(beam, other) }
     }
 
-    for gap in 0..max(beam.size, 1) {
+    for mark in 0..max(beam.size, 1) {
       invariant every other: Position {
-        if other.bark_year == bark_year and (other.gap else 0) < gap {
+        if other.bark_year == bark_year and (other.mark else 0) < mark {
           not @is_strong_at(beam, other)
         }
       }
 
-      position = Position { bark_year, gap: if gap == 0 { none } else { gap } }
+      position = Position { bark_year, mark: if mark == 0 { none } else { mark } }
       if @verdict(beam, position) is :strong { return true }
     }
   }

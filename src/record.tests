@@ -16,9 +16,9 @@ test "the score is agreements less clashes, and rings off the record don't count
 test "marking the missing ring brings the earlier rings into line, for one point" {
   beam: List<Width> = [20, 30, 25, 8, 16]
   expect sample().score(beam, Position { bark_year: 2025 }) == -1
-  expect sample().score(beam, Position { bark_year: 2025, gap: 2 }) == 4
-  expect sample().is_best_match(beam, Position { bark_year: 2025, gap: 2 })
-  expect not sample().is_best_match(beam, Position { bark_year: 2025, gap: each(none, 1, 3) })
+  expect sample().score(beam, Position { bark_year: 2025, mark: 2 }) == 4
+  expect sample().is_best_match(beam, Position { bark_year: 2025, mark: 2 })
+  expect not sample().is_best_match(beam, Position { bark_year: 2025, mark: each(none, 1, 3) })
 }
 
 test "a mark beyond the record doesn't tie with the true match" {
@@ -43,10 +43,10 @@ test "twenty shared rings are enough, and nineteen aren't" {
 test "a marked year on the record isn't a shared ring" {
   record = Record.of_living_tree(List.filled(30, 10))
   beam: List<Width> = List.filled(40, 10)
-  gap = each(1, 19)
-  expect not record.overlaps_enough(beam, Position { bark_year: 2016, gap })
-  expect record.overlaps_enough(beam, Position { bark_year: 2017, gap })
-  expect record.overlaps_enough(beam, Position { bark_year: 2016, gap: 20 })
+  mark = each(1, 19)
+  expect not record.overlaps_enough(beam, Position { bark_year: 2016, mark })
+  expect record.overlaps_enough(beam, Position { bark_year: 2017, mark })
+  expect record.overlaps_enough(beam, Position { bark_year: 2016, mark: 20 })
 }
 
 test "a beam adds only the years before the record began" {
@@ -55,7 +55,7 @@ test "a beam adds only the years before the record began" {
 }
 
 test "the added years allow for a missing ring" {
-  longer = sample().extended([9, 29, 5, 6], Position { bark_year: 2021, gap: 1 })
+  longer = sample().extended([9, 29, 5, 6], Position { bark_year: 2021, mark: 1 })
   expect longer.width_in(2018) == 5 and longer.width_in(2017) == 6 and longer.first_year() == 2017
 }
 
@@ -78,5 +78,5 @@ test "a verdict follows the score, once there's enough overlap" {
 test "a narrow ring lines up only on a narrow year, and a missing ring doesn't" {
   record = Record.of_living_tree([4, 5, 1, 2, 20, 3])
   expect record.lined_up([4, 4, 5, 1, 2, 3, 3], Position { bark_year: 2026 }) == 3
-  expect record.lined_up([4, 4, 1, 20, 3], Position { bark_year: 2026, gap: 2 }) == 3
+  expect record.lined_up([4, 4, 1, 20, 3], Position { bark_year: 2026, mark: 2 }) == 3
 }

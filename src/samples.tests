@@ -25,7 +25,7 @@ pub fn mill() -> Beam {
   Beam {
     source: :mill,
     rings: widths(2000, 1986) + widths(1984, 1940),
-    truth: Position { bark_year: 2000, gap: 15 },
+    truth: Position { bark_year: 2000, mark: 15 },
   }
 }
 

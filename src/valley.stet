@@ -33,7 +33,7 @@ pub const max_years = living_rings + chain_size * most_added
 const beams_missing_a_ring = 3
 
 // A missing ring only shows if this many shared rings lie on each side of it.
-const gap_margin = 10
+const missing_ring_margin = 10
 
 const dry_chance = 0.15
 
@@ -180,7 +180,7 @@ fn Valley.propose(self, edit rng: Rng, sources: [Source; chain_size], level: Lev
     invariant every beam in beams { @grew(beam) }
     invariant record.first_year() == start_after(living_tree, beams, beams.size)
     invariant every k in 0..beams.size {
-      has_room_around_gap(beams[k], start_after(living_tree, beams, k))
+      has_room_around_missing_ring(beams[k], start_after(living_tree, beams, k))
         and first_year_of(beams[k]) > 0
     }
 
@@ -189,7 +189,11 @@ fn Valley.propose(self, edit rng: Rng, sources: [Source; chain_size], level: Lev
     added = rng.between(least_added, most_added)
     bark_year = record.first_year() + rng.between(least_shared, max_shared) - 1
     missing: Int? = if lacks_ring[n] {
-      try @pick_dry_year(edit rng, record.first_year() + gap_margin, bark_year - gap_margin)
+      try @pick_dry_year(
+        edit rng,
+        record.first_year() + missing_ring_margin,
+        bark_year - missing_ring_margin,
+      )
     } else {
       none
     }
@@ -197,7 +201,7 @@ fn Valley.propose(self, edit rng: Rng, sources: [Source; chain_size], level: Lev
     beam = Beam {
       source,
       rings: @grow(edit rng, record.first_year() - added, bark_year, missing),
-      truth: Position { bark_year, gap: missing.map(year => bark_year - year) },
+      truth: Position { bark_year, mark: missing.map(year => bark_year - year) },
     }
 
     // `Puzzle.of` would refuse it too, but there's no point in growing the rest.
@@ -260,7 +264,7 @@ spec fn Valley.was_dry(self, year: Int) -> Bool {
 // The beam's stored date is when it really grew, and only a dry year has no ring.
 spec fn Valley.grew(self, beam: Beam) -> Bool {
   (every ring in 0..beam.rings.size { @suits(beam.truth.year_of(ring), beam.rings[ring]) })
-    and (if beam.truth.missing_year() is some(year) { @was_dry(year) } else { true })
+    and (if beam.truth.marked_year() is some(year) { @was_dry(year) } else { true })
 }
 
 spec fn Valley.is_told_by(self, record: Record) -> Bool {
@@ -279,7 +283,7 @@ pub spec fn has_the_same_dry_years(beam: Beam, record: Record) -> Bool {
       is_narrow(known) == is_narrow(beam.rings[ring])
     }
   })
-    and (if beam.truth.missing_year() is some(year) and record.width_in(year) is some(known) {
+    and (if beam.truth.marked_year() is some(year) and record.width_in(year) is some(known) {
       is_narrow(known)
     } else {
       true
@@ -288,13 +292,13 @@ pub spec fn has_the_same_dry_years(beam: Beam, record: Record) -> Bool {
 
 // The year of the beam's innermost ring.
 spec fn first_year_of(beam: Beam) -> Int {
-  beam.truth.bark_year - beam.rings.size + if beam.truth.gap is none { 1 } else { 0 }
+  beam.truth.bark_year - beam.rings.size + if beam.truth.mark is none { 1 } else { 0 }
 }
 
 // A missing year has at least ten rings on each side that the beam shares with a record which
-// begins in `record_start`. The ten is NOTES.md's, and deliberately isn't `gap_margin`.
-spec fn has_room_around_gap(beam: Beam, record_start: Int) -> Bool {
-  year = beam.truth.missing_year() else return true
+// begins in `record_start`. The ten is NOTES.md's, and deliberately isn't `missing_ring_margin`.
+spec fn has_room_around_missing_ring(beam: Beam, record_start: Int) -> Bool {
+  year = beam.truth.marked_year() else return true
   year + 10 <= beam.truth.bark_year and year - 10 >= max(record_start, first_year_of(beam))
 }
 
@@ -302,7 +306,7 @@ spec fn has_room_around_gap(beam: Beam, record_start: Int) -> Bool {
 // record all the way back to its first ring.
 pub spec fn is_well_cut(puzzle: Puzzle) -> Bool {
   every n in 0..puzzle.beams.size {
-    has_room_around_gap(puzzle.beams[n], puzzle.records[n].first_year())
+    has_room_around_missing_ring(puzzle.beams[n], puzzle.records[n].first_year())
       and puzzle.records[n + 1].first_year() == first_year_of(puzzle.beams[n])
   }
 }

@@ -24,22 +24,22 @@ test "every tree is narrow in just the dry years, and only a dry year loses its 
       expect is_narrow(width) == (valley.weather_in(beam.truth.year_of(ring)) is :dry)
     }
 
-    if beam.truth.missing_year() is some(year) { expect valley.weather_in(year) is :dry }
+    if beam.truth.marked_year() is some(year) { expect valley.weather_in(year) is :dry }
   }
 }
 
 test "a valley has eight beams, three lacking a ring, and centuries of record" {
   puzzle = puzzle_for(each(0, 1, -1, Int.max_value(), Int.min_value()))
   expect Set.of(puzzle.beams.map(beam => beam.source.name)).size == 8 and puzzle.beams.size == 8
-  expect puzzle.beams.count(beam => beam.truth.gap is not none) == 3
-  expect puzzle.beams[0].truth.gap is none
+  expect puzzle.beams.count(beam => beam.truth.mark is not none) == 3
+  expect puzzle.beams[0].truth.mark is none
   expect 280 <= puzzle.records[8].widths.size <= max_years
 }
 
 test "a missing year is narrow on the record, with ten shared rings on each side" {
   puzzle = puzzle_for(each(1..4))
   for n, beam in puzzle.beams {
-    missing = beam.truth.missing_year() else continue
+    missing = beam.truth.marked_year() else continue
     record = puzzle.records[n]
     years = List.filled_by(beam.rings.size, ring => beam.truth.year_of(ring))
     shared_years = years.filter(year => record.width_in(year) is not none)
@@ -79,7 +79,7 @@ test "a plain search for the top score finds each true match, and no tie" {
         if points == top {
           winners.push(Position {
             bark_year: 2026 - age,
-            gap: if blank > 0 { blank } else { none },
+            mark: if blank > 0 { blank } else { none },
           })
         }
       }

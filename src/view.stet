@@ -176,7 +176,7 @@ fn score_line(app: App) {
   }
 
   // The chart may not reach the mark.
-  mark = position.missing_year().map(year => "  ∅ {year}") else ""
+  mark = position.marked_year().map(year => "  ∅ {year}") else ""
   ui.styled_text([
     Run { text: "{beam.source.title} at {span(beam, position)}".pad_end(34), style: colors.beam },
     Run { text: "score " + score.pad_start(3) + "  " },

@@ -53,9 +53,9 @@ pub fn App.play_next_beam(edit self) {
   @pick_up_next_beam()
   truth = copy @beam().truth
   @slide_to(truth.bark_year)
-  if @position().gap != truth.gap {
-    // A stray mark comes off the way that it went on.
-    @toggle_mark_at(truth.gap else @position().gap else panic("they differ"))
+  if @position().mark != truth.mark {
+    // A wrong mark comes off the way that it went on.
+    @toggle_mark_at(truth.mark else @position().mark else panic("they differ"))
   }
 
   @date()
@@ -104,21 +104,21 @@ fn App.slide_to(edit self, year: Int) {
 }
 
 // The z key, then the comma and the period, and then m.
-fn App.toggle_mark_at(edit self, gap: Size) {
-  require 0 < gap < @beam().rings.size
+fn App.toggle_mark_at(edit self, mark: Size) {
+  require 0 < mark < @beam().rings.size
   claim @moved_only_the_beam_in_hand(old self)
   claim @position().bark_year == (old self).position().bark_year
-  claim @position().gap == if (old self).position().gap == gap { none } else { gap }
+  claim @position().mark == if (old self).position().mark == mark { none } else { mark }
 
   if @lens is none { @toggle_zoom() }
-  while @lens is some(lens) and lens != gap {
+  while @lens is some(lens) and lens != mark {
     invariant @lens is not none
       and @game == old @game
       and @held == old @held
       and @positions == old @positions
-    decreases (gap - (@lens else 0)).abs()
+    decreases (mark - (@lens else 0)).abs()
 
-    if lens < gap { @move_lens(-1) } else { @move_lens(1) }
+    if lens < mark { @move_lens(-1) } else { @move_lens(1) }
   }
 
   @toggle_mark()

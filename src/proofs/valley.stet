@@ -24,7 +24,7 @@ spec fn start_after(living_tree: Record, beams: [Beam], dated: Int) -> Int {
 proof fn reaches_first_ring(before: Record, beam: Beam, after: Record) {
   require after.adds_to(before, beam.rings, beam.truth)
     and after.goes_back_with(beam.rings, beam.truth)
-  require has_room_around_gap(beam, before.first_year())
+  require has_room_around_missing_ring(beam, before.first_year())
     and before.first_year() <= beam.truth.bark_year
   require first_year_of(beam) > 0
   require first_year_of(beam) <= before.first_year() or after.widths.size > before.widths.size
