@@ -16,12 +16,19 @@ test "a right date lengthens the record, and takes the beam out of play" {
   expect player.press(down).contains("Holt Barn tie beam at 1909–1959")
 }
 
-test "valley 1's first beam is dated by four presses of ↓, three of PgDn and Enter" {
+test "README.md's example dates valley 1's first two beams" {
   var player = player_in(1)
   expect score_line(player.press(down.repeat(4) + page_down.repeat(3)))
     == "Holt Barn tie beam at 1893–1986   score  46  a strong match"
   expect player.press(enter)
     .contains("✓ Holt Barn tie beam: felled in 1986. The record now reaches 1893.")
+
+  expect score_line(player.press(down.repeat(4) + page_down + right.repeat(5)))
+    == "Inn mantel at 1863–1927           score  13  part of it matches"
+  expect player.press("z" + ",".repeat(6)).contains("▲ 1904")
+  expect score_line(player.press("m"))
+    == "Inn mantel at 1862–1927           score  29  a strong match  ∅ 1904"
+  expect player.press(enter).contains("✓ Inn mantel: felled in 1927. The record now reaches 1862.")
 }
 
 test "an invented valley can be won from the keyboard" {

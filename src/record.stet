@@ -128,7 +128,7 @@ pub fn Record.verdict(self, beam: [Width], position: Position) -> Verdict {
   }
 }
 
-// The numbers are NOTES.md's, written out so that a slip in a constant can't change both sides.
+// The numbers are README.md's, written out so that a slip in a constant can't change both sides.
 pub spec fn Record.defined_verdict(self, beam: [Width], position: Position) -> Verdict {
   if @shared_rings(beam, position) < 20 { return :too_short }
   points = @defined_score(beam, position)
