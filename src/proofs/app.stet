@@ -81,11 +81,12 @@ fn App.pick_up_next_beam(edit self) {
 
   spec wanted = @game.puzzle.beam(@game.dated).source
   while @held != @game.dated {
-    invariant @game == old @game and @is_aside == old @is_aside
     decreases if @held == @game.dated { 0 } else { 1 + names_between(@beam().source, wanted) }
 
     spec from = @beam().source
     @pick(1)
+
+    // A press never passes the beam that she wants, and no other beam has its name.
     prove names_between(from, @beam().source) <= names_between(from, wanted)
     prove @held == @game.dated or @beam().source != wanted
   }
