@@ -62,7 +62,8 @@ These are the ones that neither SPEC.md nor README.md gives.
 **The other screens**
 - The ordinary rules page warns that the true year can read "no match" until it's marked, and that a
   wrong mark can read "a strong match". The master's warns that fewer than three rings may line up
-  until then. On the last screen, ? doesn't show the rules, and nor does a new valley open with them.
+  until then.
+- On the last screen, ? doesn't show the rules. A valley that's dealt by n or l opens without them.
 - On the last screen, Backspace erases one digit, whether it's sent as byte 127 or as Ctrl-H.
 - Nothing is saved, so q asks first if a beam is dated and the game isn't won.
 - If a valley's number is too long for the title line, the game's name is left off to make room.
@@ -72,7 +73,8 @@ These are the ones that neither SPEC.md nor README.md gives.
   would get a hint gets only "That isn't its date.", even after an opinion.
 - The count of opinions left is at the end of the rule above the shed, beside its key. One that
   lapses isn't given back, and the winning screen counts those that were spent, even if that's 0.
-- With too little overlap, s gives Enter's refusal, even if no opinions are left.
+- Where a date already has its opinion, s spends nothing. With too little overlap it gives Enter's
+  refusal, even if no opinions are left.
 - The strays are two real beams of another master valley, so they have any tool marks, and one may
   lack a ring of its own. Each has 52 to 100 rings. The last screen names them in order of name, and
   says "The valley's own beams are all dated."
